@@ -1,0 +1,3 @@
+# Substitution Card Writer
+
+`subcard` turns a youth soccer coach's planned lineups into the league's substitution cards.
