@@ -1,4 +1,4 @@
-"""Reads the league's substitution cards. To replay one: python3 league_cards.py < CARD
+"""Writes and reads the league's substitution cards. To replay one: python3 league_cards.py < CARD
 
     GAME "Otters v Herons"
 
@@ -51,6 +51,58 @@ class Game:
 
     def reentries(self, child):
         return max(self.entries[child] - 1, 0)
+
+
+def write(squad, periods):
+    """Returns a card for the Periods. This is the old writer, which the subcard command replaces.
+
+    It fills the positions one at a time, and moves a child by way of the bench if there is one.
+    So its cards are long, and use up the reentries of children who were meant to stay on.
+    """
+    lineup = dict(periods[0].lineup)
+    lines, clock = [], Decimal(0)
+    for number, period in enumerate(periods, start=1):
+        lines.append(f"PERIOD {number} FROM {clock} TO {clock + period.minutes}")
+        clock += period.minutes
+        if number == 1:
+            lines += _write_kickoff(squad, lineup)
+        else:
+            lines += _write_break(squad, lineup, period.lineup)
+    return "\n".join([*lines, "END\n"])
+
+
+def _write_kickoff(squad, lineup):
+    for position, child in lineup.items():
+        yield f"  START {_quote(child)} AT {_quote(position)}"
+    for child in _bench(squad, lineup):
+        yield f"  BENCH {_quote(child)}"
+
+
+def _write_break(squad, lineup, planned):
+    """Yields the lines that turn `lineup` into `planned`, and changes it to match."""
+    for position, child in planned.items():
+        source = _position_of(child, lineup)
+        if source == position:
+            continue
+
+        bench = _bench(squad, lineup)
+        if not bench:
+            yield f"  SWAP {_quote(position)} AND {_quote(source)}"
+            lineup[source] = lineup[position]
+        else:
+            if source is not None:
+                yield f"  REPLACE {_quote(child)} WITH {_quote(bench[0])}"
+                lineup[source] = bench[0]
+            yield f"  REPLACE {_quote(lineup[position])} WITH {_quote(child)}"
+        lineup[position] = child
+
+
+def _bench(squad, lineup):
+    return [child for child in squad if child not in lineup.values()]
+
+
+def _quote(name):
+    return '"' + name.replace('"', '""') + '"' if re.search(r'[ \t"#]', name) else name
 
 
 def replay(card):

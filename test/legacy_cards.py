@@ -9,7 +9,7 @@ from pathlib import Path
 sys.dont_write_bytecode = True
 sys.path.insert(0, str(Path(__file__).resolve().parent.parent / "legacy"))
 
-from league_cards import CardError, Period, replay
+from league_cards import CardError, Period, replay, write
 
 KICKOFF = """\
 PERIOD 1 FROM 0 TO 12.5
@@ -62,6 +62,23 @@ class Reader(unittest.TestCase):
                 with self.assertRaises(CardError) as caught:
                     replay(card)
                 self.assertEqual(str(caught.exception), message)
+
+
+class Writer(unittest.TestCase):
+    TRADE = [
+        Period(Decimal(10), {"GK": "Ana", "Left back": 'Jo "J"'}),
+        Period(Decimal("7.5"), {"GK": 'Jo "J"', "Left back": "Ana"}),
+    ]
+
+    def test_a_trade_of_positions_goes_by_way_of_the_bench(self):
+        game = replay(write(["Ana", 'Jo "J"', "Cy"], self.TRADE))
+        self.assertEqual(game.periods, self.TRADE)
+        self.assertEqual(game.entries, {"Ana": 2, 'Jo "J"': 2, "Cy": 1})
+
+    def test_with_no_bench_it_swaps(self):
+        game = replay(write(["Ana", 'Jo "J"'], self.TRADE))
+        self.assertEqual(game.periods, self.TRADE)
+        self.assertEqual(game.entries, {"Ana": 1, 'Jo "J"': 1})
 
 
 if __name__ == "__main__":
