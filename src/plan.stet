@@ -1,0 +1,62 @@
+// A coach's plan for one game, and what it comes to for each child.
+import ./lineup { Child, Lineup }
+
+pub type Minutes = Decimal(2)
+
+pub data Period { minutes: Minutes, lineup: Lineup } where minutes > 0
+
+pub data Plan {
+  title: Text?,
+  reentry_limit: Size?,  // For each child. It's none if reentries are unlimited.
+  squad: List<Text>,
+  positions: List<Text>,
+  periods: List<Period>,
+}
+  where positions.size > 0 and periods.size > 0 and every period in periods {
+    period.lineup.size == positions.size and every child in period.lineup { child < squad.size }
+  }
+
+pub fn Plan.plays(self, child: Child, period: Int) -> Bool {
+  @periods.get(period) is some(found) and found.lineup.has(child)
+}
+
+pub fn Plan.minutes(self, child: Child) -> Minutes {
+  var total: Minutes = 0
+  for period in @periods {
+    if period.lineup.has(child) { total += period.minutes }
+  }
+
+  total
+}
+
+// A reentry is coming on after sitting out, having played earlier in the game.
+pub spec fn Plan.reenters(self, child: Child, period: Int) -> Bool {
+  0 < period < @periods.size
+    and @plays(child, period)
+    and not @plays(child, period - 1)
+    and @has_played(child, period)
+}
+
+pub spec fn Plan.has_played(self, child: Child, until: Int) -> Bool {
+  any earlier, period in @periods { earlier < until and period.lineup.has(child) }
+}
+
+pub spec fn Plan.reentries_until(self, child: Child, until: Int) -> Int {
+  if until <= 0 { return 0 }
+  @reentries_until(child, until - 1) + Int(@reenters(child, until - 1))
+}
+
+pub fn Plan.reentries(self, child: Child) -> Int {
+  claim result == @reentries_until(child, @periods.size)
+
+  var count = 0, has_played = false
+  for period in 0..@periods.size {
+    invariant count == @reentries_until(child, period) and has_played == @has_played(child, period)
+
+    if not @plays(child, period) { continue }
+    if has_played and not @plays(child, period - 1) { count += 1 }
+    has_played = true
+  }
+
+  count
+}
