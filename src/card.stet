@@ -1,0 +1,94 @@
+// The instructions for a whole game. A Card can only be made here, so every one keeps these rules.
+import ./changes
+import ./lineup { Child, Instruction, replayed }
+import ./plan { Plan }
+
+// `breaks[n]` leads from `plan.periods[n]` to the period after it.
+pub type Card { pub readonly plan: Plan, pub readonly breaks: List<List<Instruction>> }
+  claim @breaks.size == @plan.periods.size - 1
+
+  // Replaying the card gives exactly the planned lineup in every period.
+  claim every n, steps in @breaks {
+    replayed(@plan.periods[n].lineup, steps) == @plan.periods[n + 1].lineup
+  }
+
+  // A child who stays on the field is never sent off.
+  claim every n, steps in @breaks {
+    every child: Child {
+      if @plan.plays(child, n + 1) { steps.count(step => step.sends_off(child)) == 0 }
+    }
+  }
+
+  // Nobody walks onto the field more often than their first entry and the limit allow.
+  claim if @plan.reentry_limit is some(limit) {
+    every child in 0..@plan.squad.size { entries(@plan, @breaks, child, @breaks.size) <= 1 + limit }
+  }
+
+// How often a child goes on, at the kickoff and in the first `count` breaks.
+spec fn entries(plan: Plan, breaks: [List<Instruction>], child: Child, count: Int) -> Int {
+  steps = breaks.get(count - 1) else return Int(plan.periods[0].lineup.has(child))
+  entries(plan, breaks, child, count - 1) + steps.count(step => step.brings_on(child))
+}
+
+// The plan has these children reenter more often than its limit allows.
+pub data OverLimit { limit: Size, children: List<Child> }
+
+spec fn is_over_limit(plan: Plan, child: Child) -> Bool {
+  plan.reentry_limit is some(limit) and plan.reentries_until(child, plan.periods.size) > limit
+}
+
+pub fn Card.write(plan: Plan) -> Card {
+  claim if succeeds { result.plan == plan }
+  claim succeeds == every child in 0..plan.squad.size { not is_over_limit(plan, child) }
+  claim if fails OverLimit { children, .. } {
+    every child: Child {
+      children.has(child) == (child < plan.squad.size and is_over_limit(plan, child))
+    }
+  }
+
+  if plan.reentry_limit is some(limit) {
+    children = children_over(plan, limit)
+    if not children.is_empty() { fail OverLimit { limit, children } }
+  }
+
+  var breaks = List<List<Instruction>>()
+  for n in 1..plan.periods.size {
+    breaks.push(changes.between(plan.periods[n - 1].lineup, plan.periods[n].lineup))
+  }
+
+  prove every child in 0..plan.squad.size {
+    entries(plan, breaks, child, breaks.size) <= 1 + plan.reentries_until(child, plan.periods.size)
+  } by {
+    entries_are_as_planned(plan, breaks, child, breaks.size)
+  }
+
+  Card { plan, breaks }
+}
+
+fn children_over(plan: Plan, limit: Size) -> List<Child> {
+  var children = List<Child>()
+  for child in 0..plan.squad.size {
+    invariant every other: Child {
+      children.has(other)
+        == (other < child and plan.reentries_until(other, plan.periods.size) > limit)
+    }
+
+    if plan.reentries(child) > limit { children.push(child) }
+  }
+
+  children
+}
+
+// If each break brings on just those who sat out, every entry but the first is a planned reentry.
+proof fn entries_are_as_planned(plan: Plan, breaks: [List<Instruction>], child: Child, count: Int) {
+  require 0 <= count <= breaks.size < plan.periods.size
+  require every n, steps in breaks {
+    steps.count(step => step.brings_on(child))
+      == Int(plan.plays(child, n + 1) and not plan.plays(child, n))
+  }
+
+  claim entries(plan, breaks, child, count)
+    == Int(plan.has_played(child, count + 1)) + plan.reentries_until(child, count + 1)
+
+  if count > 0 { entries_are_as_planned(plan, breaks, child, count - 1) }
+}
