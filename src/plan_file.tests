@@ -1,0 +1,86 @@
+const sample = """
+  Game,Otters v Herons
+  Reentries,1
+  Squad,Ana,Ben,Zoë
+  Minutes,10,12.5
+  GK,Ana,Ben
+  ST,Ben,Zoë
+  """
+
+test "a plan is read" {
+  expect parse(sample) == Plan {
+    title: "Otters v Herons",
+    reentry_limit: 1,
+    squad: ["Ana", "Ben", "Zoë"],
+    positions: ["GK", "ST"],
+    periods: [Period { minutes: 10, lineup: [0, 1] }, Period { minutes: 12.5, lineup: [1, 2] }],
+  }
+}
+
+test "padding, case, the form of an accent and the order of rows don't matter" {
+  untidy = "\u{feff}GK, ANA ,ben,\r\n,,,\r\nST,Ben,Zoe\u{308},\r\nminutes,10.00,12.5,\r\n\r\n"
+    + "SQUAD,Ana,Ben,Zoë\r\nreentries,1,,\r\ngame,\"Otters v Herons\",,\r\n"
+  expect parse(untidy) == parse(sample)
+}
+
+test "the title may be left out, and reentries may be unlimited" {
+  plan = parse(sample.replace("Game,Otters v Herons\nReentries,1", "Reentries,Unlimited"))
+  expect plan == Plan { ..parse(sample), title: none, reentry_limit: none }
+}
+
+// What's reported for the sample once it has this change.
+fn mistake_after(from: Str, to: Str) -> Text {
+  _ = parse(sample.replace(from, to)) catch mistake {
+    return if mistake.line is some(line) { "{line}: {mistake.message}" } else { mistake.message }
+  }
+
+  "accepted"
+}
+
+test "mistakes in rows are reported" {
+  expect mistake_after(sample, "") == "the plan has no Reentries row"
+  expect mistake_after("Squad", "Team") == "the plan has no Squad row"
+  expect mistake_after("Minutes,10,12.5", "") == "the plan has no Minutes row"
+  expect mistake_after("GK,Ana,Ben\nST,Ben,Zoë", "") == "the plan has no positions"
+  expect mistake_after("ST", "gk") == "6: there's already a row for gk"
+  expect mistake_after("Game", "Reentries") == "2: there's already a row for Reentries"
+  expect mistake_after(" v ", ",") == "1: Game takes one value"
+  expect mistake_after("GK,Ana", "GK,") == "5: column 2 is empty"
+  expect mistake_after("GK", "\"GK\nEND\"") == "5: column 1 has a line break or a control character"
+  expect mistake_after("ST", "\"ST") == "6: a quote isn't closed"
+}
+
+test "mistakes in names are reported" {
+  expect mistake_after("Squad,Ana", "Squad,Ana,ana") == "3: ana is in the squad twice"
+  expect mistake_after("GK,Ana", "GK,Anna") == "5: Anna isn't in the squad"
+  expect mistake_after("ST,Ben,Zoë", "ST,Ben,Ben") == "6: Ben is at both GK and ST in period 2"
+  expect mistake_after("GK,Ana,Ben", "GK,Ana") == "5: GK has 1 name for 2 periods"
+  expect mistake_after("10,12.5", "10") == "5: GK has 2 names for 1 period"
+}
+
+test "a limit has to be a count" {
+  word = each("-1", "1.5", "none", "9223372036854775807", "99999999999999999999")
+  expect mistake_after("Reentries,1", "Reentries,{word}")
+    == "2: expected a number of reentries or \"unlimited\", but found {word}"
+}
+
+test "a period has to have a length" {
+  word = each("0", "-5", "12:30", "0.001", "1e30")
+  expect mistake_after("12.5", word)
+    == "4: expected a period's minutes, such as 10 or 12.5, but found {word}"
+}
+
+test "a game has to have a length" {
+  expect mistake_after("10,12.5", "") == "4: the game has no periods"
+  expect mistake_after("10,12.5", "9e16,9e16") == "4: the game is too long to add up"
+}
+
+test "a damaged plan is read or refused, and never panics" (edits: List<(u8, u8?)>) {
+  var bytes = copy sample.bytes
+  for (at, replacement) in edits {
+    if at >= bytes.size { continue }
+    if replacement is some(byte) { bytes[at] = byte } else { _ = bytes.remove(at) }
+  }
+
+  _ = parse(bytes.utf8_lossy()) catch mistake { expect not mistake.message.is_empty() }
+}
