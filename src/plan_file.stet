@@ -40,6 +40,7 @@ pub fn parse(text: Str) -> Plan {
 
   var periods = List<Period>()
   for period, minutes in lengths {
+    // allow(slow-guard): checking a lineup for repeats costs no more than reading it did.
     periods.push(Period { minutes, lineup: read_lineup(sheet.positions, period, children) })
   }
 

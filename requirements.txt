@@ -1,0 +1,1 @@
+# files: legacy/league_cards.py

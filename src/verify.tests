@@ -1,0 +1,60 @@
+// These tests call the real Python module.
+import ./card { Card }
+import ./plan_file
+import ./printout
+import ./samples { plan_of }
+
+const sample: Plan = plan_of([[0, 1], [2, 0]])
+
+fn check_altered(from: Str, to: Str) {
+  check(sample, printout.of(Card.write(sample)).replace(from, to))
+}
+
+test "a true card passes" { check(sample, printout.of(Card.write(sample))) }
+
+test "a card that can't be carried out is caught" {
+  expect check_altered("REPLACE Ben", "REPLACE Dee") fails :unreadable(
+    "line 8: Dee isn't on the field"
+  )
+}
+
+test "a wrong child, position or time is caught" {
+  expect check_altered("WITH Cy", "WITH Dee") fails :periods
+  expect check_altered("SWAP", "# SWAP") fails :periods
+  expect check_altered("TO 20", "TO 20.01") fails :periods
+}
+
+test "a needless trip to the bench, or a forgotten child, is caught" {
+  expect check_altered("END", "REPLACE Ana WITH Dee\nREPLACE Dee WITH Ana\nEND") fails :tallies
+  expect check_altered(" Flo\n", "\n") fails :tallies
+}
+
+test "any name that a plan accepts reaches the reader intact" (text: Text, char: Char) {
+  name =
+    each(text, "a{char}b", `"`, `a "b" #c`, "a  b", "END", "WITH", "a\u{a0}b", "a\u{61c}b", "李 明")
+  cell = `"` + name.replace(`"`, `""`) + `"`
+  source = "Game,{cell}\nReentries,1\nSquad,{cell},Ben,Cy\nMinutes,1,2,3\n"
+    + "{cell},Cy,Ben,Cy\nST,Ben,{cell},Ben"
+  plan = plan_file.parse(source) catch _ { return }
+  check(plan, printout.of(Card.write(plan)))
+}
+
+fn count_instructions(card: Str) -> Int { card.count("REPLACE ") + card.count("SWAP ") }
+
+test "the old writer gives the same lineups, and never a shorter card" {
+  var old_total = 0, new_total = 0
+  for code in 0..6 * 6 * 6 * 6 {
+    after: List<Size> = [code % 6, code / 6 % 6, code / 36 % 6, code / 216]
+    if Set.of(after).size < 4 { continue }
+
+    plan = plan_of([[0, 1, 2, 3], after])
+    old_card = League.write(plan.squad, planned_game(plan).periods)
+    new_card = printout.of(Card.write(plan))
+    expect League.replay(new_card).periods == League.replay(old_card).periods
+    expect count_instructions(new_card) <= count_instructions(old_card)
+    old_total += count_instructions(old_card)
+    new_total += count_instructions(new_card)
+  }
+
+  expect new_total < old_total
+}
