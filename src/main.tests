@@ -1,0 +1,46 @@
+// These tests run the real main, with the real Python reader, on a simulated machine.
+import server/scenarios { CommandResult, run_command, write_file }
+
+const otters: [u8] = embed "../examples/otters.csv"
+const otters_card: [u8] = embed "../examples/otters.card"
+
+fn with_tool(scene: fn()) { scenarios.run(main, autostart: false, scene) }
+
+test "the example, from a file and from standard input" with scenarios {
+  with_tool(() => {
+    write_file("plan.csv", otters)
+    expected = CommandResult { stdout: otters_card.utf8_lossy() }
+    expect run_command("plan.csv") == expected
+    expect run_command("", input: otters.utf8_lossy()) == expected
+  })
+}
+
+test "a plan over the limit names each child, and prints no card" with scenarios {
+  with_tool(() => {
+    expect run_command("", input: otters.utf8_lossy().replace("Reentries, 1", "Reentries, 0"))
+      == CommandResult {
+        exit_code: 1,
+        stderr: """
+          subcard: Cy would reenter 1 time, and the limit is 0
+          subcard: Dee would reenter 1 time, and the limit is 0
+          subcard: Eli would reenter 1 time, and the limit is 0
+
+          """,
+      }
+  })
+}
+
+fn unread(message: Str) -> CommandResult {
+  CommandResult { exit_code: 2, stderr: "subcard: {message}\n" }
+}
+
+test "a plan that can't be read" with scenarios {
+  with_tool(() => {
+    write_file("latin", [0x5a, 0x6f, 0xeb])
+    write_file("typo", otters.replace("MID,       Dee", "MID, Dea"))
+    expect run_command("missing") == unread(`"missing": no such file or folder`)
+    expect run_command("latin") == unread("the plan has to be saved as CSV in UTF-8")
+    expect run_command("typo") == unread("line 9: Dea isn't in the squad")
+    expect run_command("", input: "") == unread("the plan has no Reentries row")
+  })
+}
