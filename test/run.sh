@@ -1,0 +1,34 @@
+#!/bin/sh
+# Runs the built program, $PROGRAM, on the example and on a far larger game than any real one.
+set -eu
+project=$(dirname "$0")/..
+
+"$PROGRAM" "$project/examples/otters.csv" > card
+diff "$project/examples/otters.card" card
+python3 "$project/legacy/league_cards.py" < card > replayed
+grep -qx 'Mary Jo: minutes 37.5, reentries 0' replayed
+
+# Twenty children rotate through eleven positions, for 5,000 periods of a minute each.
+rotation() {
+  awk -v limit="$1" 'BEGIN {
+    printf "Reentries,%s\nSquad", limit
+    for (child = 0; child < 20; child++) printf ",c%d", child
+    printf "\nMinutes"
+    for (period = 0; period < 5000; period++) printf ",1"
+    for (position = 0; position < 11; position++) {
+      printf "\np%d", position
+      for (period = 0; period < 5000; period++) printf ",c%d", (position + period) % 20
+    }
+  }'
+}
+
+rotation 250 | "$PROGRAM" > card
+test "$(grep -c REPLACE card)" = 4999
+test "$(grep -c SWAP card)" = 49990
+test "$(grep -cE '^c[0-9]+ +2750 ' card)" = 20
+
+code=0
+rotation 249 | "$PROGRAM" > card 2> refusal || code=$?
+test "$code" = 1
+test ! -s card
+grep -qx 'subcard: c0 would reenter 250 times, and the limit is 249' refusal
