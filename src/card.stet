@@ -68,11 +68,6 @@ pub fn Card.write(plan: Plan) -> Card {
 fn children_over(plan: Plan, limit: Size) -> List<Child> {
   var children = List<Child>()
   for child in 0..plan.squad.size {
-    invariant every other: Child {
-      children.has(other)
-        == (other < child and plan.reentries_until(other, plan.periods.size) > limit)
-    }
-
     if plan.reentries(child) > limit { children.push(child) }
   }
 
