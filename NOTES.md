@@ -17,3 +17,13 @@
 5. The card has no instruction to spare.
 6. The minutes printed for a child are the minutes that the card gives that child.
 7. Nothing is printed unless the league's old reader has replayed it and agrees.
+
+## Other rules
+- Every position is filled in every period, since neither instruction can change how many play.
+- A name that isn't in the Squad row is refused, so that a misspelling can't hide a reentry.
+- Names and headings match whatever their case. A name is printed as the Squad row spells it.
+- Rows may come in any order, each once. Any row that isn't Game, Reentries, Squad or Minutes is a
+  position, so a plan has no comments, and `#9` is a position's name.
+- A cell can't hold a line break, a control character or a mark that changes the text's direction.
+- A period lasts more than 0 minutes, given to at most two decimal places.
+- The minutes are listed in the squad's order, including any child who never plays.

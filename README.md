@@ -1,3 +1,60 @@
 # Substitution Card Writer
 
-`subcard` turns a youth soccer coach's planned lineups into the league's substitution cards.
+`subcard` turns a youth soccer coach's planned lineups into a pocket card for each period, and adds
+up each child's minutes. The league's cards have two instructions: replace a player, or swap two
+positions. The old Python writer, in legacy/league_cards.py, moved children by way of the bench.
+This one breaks each change into chains and cycles, and has that module's reader replay the result
+before it's printed.
+
+## Running it
+Building needs Python 3.11 or later and a C compiler. Keep tmp/main.foreign beside the program.
+
+    stet build
+    tmp/main examples/otters.csv
+
+With no file, it reads standard input. A plan is comma-separated UTF-8, as a spreadsheet saves it,
+with a row for each position and a column for each period:
+
+    Game,      Otters v Herons
+    Reentries, 1
+    Squad,     Ana, Ben, Cy, Dee, Eli, Mary Jo, Zoë
+
+    Minutes,   12.5,  12.5,     12.5,     12.5
+    GK,        Ana,   Ana,      Ben,      Ben
+    LB,        Ben,   Mary Jo,  Mary Jo,  Zoë
+    RB,        Cy,    Ben,      Cy,       Mary Jo
+    MID,       Dee,   Zoë,      Zoë,      Cy
+    ST,        Eli,   Eli,      Dee,      Eli
+
+`Game` is optional. `Reentries` is how often each child may come back after going off, or
+`unlimited`. This is the second period's card, and examples/otters.card has the whole output:
+
+    PERIOD 2 FROM 12.5 TO 25
+      SWAP RB AND LB             # Ben to RB
+      REPLACE Cy WITH "Mary Jo"  # Mary Jo to LB
+      REPLACE Dee WITH Zoë       # Zoë to MID
+
+The instructions are followed in order, and the remarks are what to call out. To replay a card yourself:
+
+    tmp/main examples/otters.csv | python3 legacy/league_cards.py
+
+| Exit code | Meaning |
+|-|-|
+| 1 | The plan breaks the reentry limit, as in `Cy would reenter 1 time, and the limit is 0` |
+| 2 | The plan or the command line can't be read |
+| 3 | The old reader disagreed, so nothing was printed, or the output couldn't be written |
+
+## How far to trust it
+**Proved,** for every plan once it has been read, of the instructions before they become text:
+- Each can be carried out, and together they give exactly the planned lineup in every period.
+- A child who stays on the field between periods is never sent off.
+- A plan is refused for its reentries exactly when a child is over the limit, and the refusal holds
+  all such children and no others. Following the instructions takes nobody over the limit.
+
+**Checked on every run:** the old reader replays the very text that's to be printed, and has to find
+the plan's lineups, period lengths, minutes and reentries. It's proved that no card is printed
+without passing that check.
+
+**Only tested:** that no shorter list of instructions exists (against a full search of five
+positions and eight children), reading the plan, the wording of refusals, the remarks, writing the
+checked totals out as a table, and the Python module.
