@@ -47,6 +47,7 @@ The instructions are followed in order, and the remarks are what to call out. To
 ## How far to trust it
 **Proved,** for every plan once it has been read, of the instructions before they become text:
 - Each can be carried out, and together they give exactly the planned lineup in every period.
+- No break has an instruction to spare: no shorter list leads to the next lineup, for any size of team.
 - A child who stays on the field between periods is never sent off.
 - A plan is refused for its reentries exactly when a child is over the limit, and the refusal holds
   all such children and no others. Following the instructions takes nobody over the limit.
@@ -55,6 +56,5 @@ The instructions are followed in order, and the remarks are what to call out. To
 the plan's lineups, period lengths, minutes and reentries. It's proved that no card is printed
 without passing that check.
 
-**Only tested:** that no shorter list of instructions exists (against a full search of five
-positions and eight children), reading the plan, the wording of refusals, the remarks, writing the
-checked totals out as a table, and the Python module.
+**Only tested:** reading the plan, the wording of refusals, the remarks, writing the checked totals
+out as a table, and the Python module.

@@ -5,6 +5,7 @@
 // for each child who moves, and one replacement. What's left after the chains are *cycles* of
 // children who trade positions, and a cycle of n takes n - 1 swaps.
 import ./lineup { Child, Instruction, Lineup, Position, has_no_repeats, replayed }
+import ./shortest { are_direct, direct_is_shortest, is_shortest }
 
 pub fn between(before: Lineup, after: Lineup) -> List<Instruction> {
   require before.size == after.size
@@ -12,6 +13,7 @@ pub fn between(before: Lineup, after: Lineup) -> List<Instruction> {
   claim terminates
   claim never panics
   claim replayed(before, result) == after
+  claim is_shortest(before, after, result)
 
   // Only those who are to sit out go off, and only those who sat out come on, once each.
   claim every child: Child {
@@ -40,6 +42,7 @@ pub fn between(before: Lineup, after: Lineup) -> List<Instruction> {
   }
 
   prove draft.field == after
+  proof direct_is_shortest(before, after, draft.steps)
   draft.steps
 }
 
@@ -47,6 +50,7 @@ pub fn between(before: Lineup, after: Lineup) -> List<Instruction> {
 type Draft { before: Lineup, after: Lineup, field: List<Child>, steps: List<Instruction> }
   claim @field.size == @after.size and has_no_repeats(@field)
   claim replayed(@before, @steps) == @field
+  claim are_direct(@before, @after, @steps)
   claim every child: Child {
     if @before.has(child) == @after.has(child) { @field.has(child) == @after.has(child) }
   }
@@ -99,6 +103,7 @@ fn Draft.settle(edit self, start: Position) {
 
 fn Draft.swap(edit self, a: Position, b: Position) {
   require a < @field.size and b < @field.size and a != b
+  proved require @field[b] == @after[a]
   claim @before == old @before and @after == old @after
   claim @field == old @field.with_item_at(a, @field[b]).with_item_at(b, @field[a])
   claim every child: Child { @field.has(child) == (old @field).has(child) }

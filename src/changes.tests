@@ -12,6 +12,11 @@ test "a cycle of three is two swaps" {
   expect between([0, 1, 2], [1, 2, 0]) == [:swap(0, 1), :swap(1, 2)]
 }
 
+test "eleven positions with two chains and two cycles take two fewer than the ten that change" {
+  before: Lineup = [0, 1, 2, 3, 4, 5, 6, 7, 8, 9, 10]
+  expect between(before, [0, 9, 11, 6, 2, 12, 10, 4, 5, 1, 3]).size == 8
+}
+
 // Tries every legal instruction, breadth first, to find how many it takes to reach each lineup.
 fn fewest_steps_from(start: List<Child>, squad_size: Size) -> Map<List<Child>, Int> {
   var fewest = Map.of_pairs([(start, 0)]), queue = Deque<List<Child>>()
