@@ -51,6 +51,7 @@ The instructions are followed in order, and the remarks are what to call out. To
 - A child who stays on the field between periods is never sent off.
 - A plan is refused for its reentries exactly when a child is over the limit, and the refusal holds
   all such children and no others. Following the instructions takes nobody over the limit.
+- The minutes and reentries worked out for a child are those that following the instructions gives.
 
 **Checked on every run:** the old reader replays the very text that's to be printed, and has to find
 the plan's lineups, period lengths, minutes and reentries. It's proved that no card is printed

@@ -25,6 +25,14 @@ pub type Card { pub readonly plan: Plan, pub readonly breaks: List<List<Instruct
     }
   }
 
+  // Those who come on at a break are just those who sat out before it and play after it, once each.
+  claim every n, steps in @breaks {
+    every child: Child {
+      steps.count(step => step.brings_on(child))
+        == Int(@plan.plays(child, n + 1) and not @plan.plays(child, n))
+    }
+  }
+
   // Nobody walks onto the field more often than their first entry and the limit allow.
   claim if @plan.reentry_limit is some(limit) {
     every child in 0..@plan.squad.size { entries(@plan, @breaks, child, @breaks.size) <= 1 + limit }
@@ -34,6 +42,30 @@ pub type Card { pub readonly plan: Plan, pub readonly breaks: List<List<Instruct
 spec fn entries(plan: Plan, breaks: [List<Instruction>], child: Child, count: Int) -> Int {
   steps = breaks.get(count - 1) else return Int(plan.periods[0].lineup.has(child))
   entries(plan, breaks, child, count - 1) + steps.count(step => step.brings_on(child))
+}
+
+// The field once the first `count` breaks have been followed from the kickoff.
+spec fn Card.field_after(self, count: Int) -> [Child]? {
+  steps = @breaks.get(count - 1) else return @plan.periods[0].lineup
+  replayed(try @field_after(count - 1), steps)
+}
+
+// How long the card has a child on the field in the first `count` periods, in hundredths of a
+// minute.
+spec fn Card.time_on_field(self, child: Child, count: Int) -> Int {
+  period = @plan.periods.get(count - 1) else return 0
+  is_on = @field_after(count - 1) is some(field) and field.has(child)
+  @time_on_field(child, count - 1) + if is_on { period.minutes.units } else { 0 }
+}
+
+// A child's minutes and reentries are worked out from the plan, and are those that the card gives.
+pub proof fn totals_are_the_cards(card: Card, child: Child) {
+  claim card.plan.minutes(child).units == card.time_on_field(child, card.plan.periods.size)
+  claim card.plan.reentries(child)
+    == max(entries(card.plan, card.breaks, child, card.breaks.size) - 1, 0)
+
+  time_is_as_planned(card, child, card.plan.periods.size)
+  entries_are_as_planned(card.plan, card.breaks, child, card.breaks.size)
 }
 
 // The plan has these children reenter more often than its limit allows.
@@ -92,4 +124,13 @@ proof fn entries_are_as_planned(plan: Plan, breaks: [List<Instruction>], child: 
     == Int(plan.has_played(child, count + 1)) + plan.reentries_until(child, count + 1)
 
   if count > 0 { entries_are_as_planned(plan, breaks, child, count - 1) }
+}
+
+proof fn time_is_as_planned(card: Card, child: Child, count: Int) {
+  require 1 <= count <= card.plan.periods.size
+  claim card.field_after(count - 1) == card.plan.periods[count - 1].lineup
+  claim card.time_on_field(child, count)
+    == card.plan.periods[..count].sum(period => period.time_for(child))
+
+  if count > 1 { time_is_as_planned(card, child, count - 1) }
 }

@@ -12,15 +12,29 @@ pub data Plan {
   positions: List<Text>,
   periods: List<Period>,
 }
-  where positions.size > 0 and periods.size > 0 and every period in periods {
-    period.lineup.size == positions.size and every child in period.lineup { child < squad.size }
-  }
+  where positions.size > 0
+    and periods.size > 0
+    and every period in periods {
+      period.lineup.size == positions.size and every child in period.lineup { child < squad.size }
+    }
+    // The whole game's length fits in Minutes, so every part of it does.
+    and periods.sum(period => i128(period.minutes.units)) <= Int.max_value()
 
 pub fn Plan.plays(self, child: Child, period: Int) -> Bool {
+  claim result == (0 <= period < @periods.size and @periods[period].lineup.has(child))
+
   @periods.get(period) is some(found) and found.lineup.has(child)
 }
 
+// In hundredths of a minute.
+pub spec fn Period.time_for(self, child: Child) -> Int {
+  if @lineup.has(child) { @minutes.units } else { 0 }
+}
+
 pub fn Plan.minutes(self, child: Child) -> Minutes {
+  claim never panics
+  claim result.units == @periods.sum(period => period.time_for(child))
+
   var total: Minutes = 0
   for period in @periods {
     if period.lineup.has(child) { total += period.minutes }

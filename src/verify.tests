@@ -39,6 +39,13 @@ test "any name that a plan accepts reaches the reader intact" (text: Text, char:
   check(plan, printout.of(Card.write(plan)))
 }
 
+test "the longest game that can be read adds up exactly" {
+  plan = plan_file.parse("Reentries,0\nSquad,Ana\nMinutes,92233720368547758,0.07\nGK,Ana,Ana")
+  text = printout.of(Card.write(plan))
+  expect text.ends_with("Ana    92233720368547758.07          0\n")
+  check(plan, text)
+}
+
 fn count_instructions(card: Str) -> Int { card.count("REPLACE ") + card.count("SWAP ") }
 
 test "the old writer gives the same lineups, and never a shorter card" {
