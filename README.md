@@ -54,8 +54,8 @@ The instructions are followed in order, and the remarks are what to call out. To
 - The minutes and reentries worked out for a child are those that following the instructions gives.
 
 **Checked on every run:** the old reader replays the very text that's to be printed, and has to find
-the plan's lineups, period lengths, minutes and reentries. It's proved that no card is printed
-without passing that check.
+the plan's lineups, period lengths, minutes and reentries. The table of minutes is read back from that
+text too, and has to show what the old reader counted. It's proved that no card is printed without
+passing both checks.
 
-**Only tested:** reading the plan, the wording of refusals, the remarks, writing the checked totals
-out as a table, and the Python module.
+**Only tested:** reading the plan, the wording of refusals, the remarks, and the Python module.

@@ -29,6 +29,25 @@ test "a needless trip to the bench, or a forgotten child, is caught" {
   expect check_altered(" Flo\n", "\n") fails :tallies
 }
 
+test "a wrong figure or name in the table of minutes is caught" {
+  (from, to) = each(
+    ("Ana         20", "Ana         10"),
+    ("Ana         20", "Ana      20.01"),
+    ("Ana         20          0", "Ana         20          1"),
+    ("Ana         20          0", "Ana          0         20"),
+    ("Ana         20", "Ana          2 0"),
+    ("Ana         20", "Ana20"),
+    ("Ben         10", "Cy          10"),
+    ("Ben         10", "Benny       10"),
+    ("Flo  ", "Ben 10 0\nFlo  "),
+    ("Minutes  Reentries", "Reentries  Minutes"),
+    ("Flo          0          0\n", ""),
+    ("Flo          0          0\n", "Flo          0          0\nGus          0          0\n"),
+  )
+
+  expect check_altered(from, to) fails :totals
+}
+
 test "any name that a plan accepts reaches the reader intact" (text: Text, char: Char) {
   name =
     each(text, "a{char}b", `"`, `a "b" #c`, "a  b", "END", "WITH", "a\u{a0}b", "a\u{61c}b", "李 明")
