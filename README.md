@@ -52,10 +52,12 @@ The instructions are followed in order, and the remarks are what to call out. To
 - A plan is refused for its reentries exactly when a child is over the limit, and the refusal holds
   all such children and no others. Following the instructions takes nobody over the limit.
 - The minutes and reentries worked out for a child are those that following the instructions gives.
+- Each instruction's remark is for just the positions to which it brings their planned child. Over a
+  break, each child who moves or comes on is called once, and nobody else is.
 
 **Checked on every run:** the old reader replays the very text that's to be printed, and has to find
 the plan's lineups, period lengths, minutes and reentries. The table of minutes is read back from that
 text too, and has to show what the old reader counted. It's proved that no card is printed without
 passing both checks.
 
-**Only tested:** reading the plan, the wording of refusals, the remarks, and the Python module.
+**Only tested:** reading the plan, the wording of refusals and remarks, and the Python module.

@@ -2,7 +2,7 @@
 import ./changes
 import ./lineup { Child, Instruction, replayed }
 import ./plan { Plan }
-import ./shortest { is_shortest }
+import ./shortest { are_direct, is_shortest }
 
 // `breaks[n]` leads from `plan.periods[n]` to the period after it.
 pub type Card { pub readonly plan: Plan, pub readonly breaks: List<List<Instruction>> }
@@ -11,6 +11,11 @@ pub type Card { pub readonly plan: Plan, pub readonly breaks: List<List<Instruct
   // Replaying the card gives exactly the planned lineup in every period.
   claim every n, steps in @breaks {
     replayed(@plan.periods[n].lineup, steps) == @plan.periods[n + 1].lineup
+  }
+
+  // Each instruction puts a child in their planned position.
+  claim every n, steps in @breaks {
+    are_direct(@plan.periods[n].lineup, @plan.periods[n + 1].lineup, steps)
   }
 
   // No break has an instruction to spare.

@@ -13,7 +13,7 @@ pub fn between(before: Lineup, after: Lineup) -> List<Instruction> {
   claim terminates
   claim never panics
   claim replayed(before, result) == after
-  claim is_shortest(before, after, result)
+  claim are_direct(before, after, result) and is_shortest(before, after, result)
 
   // Only those who are to sit out go off, and only those who sat out come on, once each.
   claim every child: Child {

@@ -1,7 +1,8 @@
 // A card as text in the league's format (see legacy/league_cards.py), with the minutes below it.
 import unicode
 import ./card { Card }
-import ./lineup { Child, Instruction, Position }
+import ./cues
+import ./lineup { Instruction }
 import ./plan { Minutes, Plan }
 
 pub fn of(card: Card) -> Text {
@@ -10,7 +11,7 @@ pub fn of(card: Card) -> Text {
   if plan.title is some(title) { text.add("GAME {word(title)}\n\n") }
   for n, period in plan.periods {
     text.add("PERIOD {n + 1} FROM {number(clock)} TO {number(clock + period.minutes)}\n")
-    text.add(if n == 0 { kickoff(plan) } else { break_before(plan, n, card.breaks[n - 1]) })
+    text.add(if n == 0 { kickoff(plan) } else { break_before(card, n) })
     text.add("\n")
     clock += period.minutes
   }
@@ -34,33 +35,18 @@ fn kickoff(plan: Plan) -> Text {
 }
 
 // Each instruction has a remark for the coach to call out, which says who it puts in place.
-fn break_before(plan: Plan, period: Size, steps: [Instruction]) -> Text {
-  if steps.is_empty() { return "  # No changes\n" }
+fn break_before(card: Card, period: Size) -> Text {
+  if card.breaks[period - 1].is_empty() { return "  # No changes\n" }
 
+  plan = card.plan
   planned = plan.periods[period].lineup
-  var field: List<Child> = copy plan.periods[period - 1].lineup, rows = List<List<Text>>()
-  for step in steps {
-    settled = carry_out(edit field, step).filter(position => field[position] == planned[position])
-    calls = settled.map(position => "{plan.squad[field[position]]} to {plan.positions[position]}")
-    rows.push(["  {instruction(plan, step)}", "# {calls.join(", ")}"])
+  var rows = List<List<Text>>()
+  for cue in cues.at_break(card, period - 1) {
+    calls = cue.placed.map(at => "{plan.squad[planned[at]]} to {plan.positions[at]}")
+    rows.push(["  {instruction(plan, cue.step)}", "# {calls.join(", ")}"])
   }
 
   unicode.format_table(rows, [])
-}
-
-// Returns the positions that have changed hands.
-fn carry_out(edit field: List<Child>, step: Instruction) -> List<Position> {
-  match step {
-    :replace(leaving, entering) => {
-      position = field.find(leaving) else panic("a Card only replaces children who are on")
-      field[position] = entering
-      [position]
-    }
-    :swap(a, b) => {
-      field.swap(a, b)
-      [a, b]
-    }
-  }
 }
 
 fn instruction(plan: Plan, step: Instruction) -> Text {
