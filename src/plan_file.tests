@@ -1,3 +1,6 @@
+import random
+import ./drawn { PeriodCount, TeamSize }
+
 const sample = """
   Game,Otters v Herons
   Reentries,1
@@ -26,6 +29,24 @@ test "padding, case, the form of an accent and the order of rows don't matter" {
 test "the title may be left out, and reentries may be unlimited" {
   plan = parse(sample.replace("Game,Otters v Herons\nReentries,1", "Reentries,Unlimited"))
   expect plan == Plan { ..parse(sample), title: none, reentry_limit: none }
+}
+
+test "a drawn game is read exactly, however it's typed" (
+  seed: u64,
+  size: TeamSize,
+  count: PeriodCount,
+) {
+  var rng = random.new(seed)
+  game = drawn.game(edit rng, size, count)
+  plan = parse(game.typed(edit rng))
+  expect game == drawn.Game {
+    title: plan.title,
+    limit: plan.reentry_limit.map(limit => Int(limit)),
+    squad: plan.squad,
+    positions: plan.positions,
+    lengths: plan.periods.map(period => period.minutes.units),
+    lineups: plan.periods.map(period => period.lineup.map(child => plan.squad[child])),
+  }
 }
 
 // What's reported for the sample once it has this change.

@@ -1,0 +1,129 @@
+// Random games for the other tests, and the many ways in which a coach could type each of them.
+// Nothing here uses the program's own code.
+import random
+import unicode
+
+pub type TeamSize = Int where 1 <= it <= 11
+pub type PeriodCount = Int where 1 <= it <= 8
+
+pub data Game {
+  title: Text?,
+  limit: Int?,
+  squad: List<Text>,
+  positions: List<Text>,
+  lengths: List<Int>,  // In hundredths of a minute.
+  lineups: List<List<Text>>,
+}
+
+// Some are nearly alike, some need quotes, and some look like a heading, a keyword or a number.
+const names: List<Text> = [
+  "An",
+  "Ana",
+  "Anna",
+  "Ben",
+  "Cy",
+  "Zoe",
+  "Zoë",
+  "Mary",
+  "Mary Jo",
+  "O'Neil",
+  `Jo "J"`,
+  "Lee, Jr",
+  "#9",
+  "7",
+  "Sam 2",
+  "李 明",
+  "END",
+  "Minutes",
+  "GK",
+]
+
+const places: List<Text> = [
+  "GK", "LB", "CB", "CB2", "RB", "Left wing", "Mid, left", "MID", "#10", "9", "ST", "AND", "Ana",
+]
+
+pub fn game(edit rng: random.Rng, team_size: TeamSize, period_count: PeriodCount) -> Game {
+  squad = some_of(edit rng, names, team_size + rng.below(6))
+  var order = some_of(edit rng, squad, squad.size)
+  var lengths = List<Int>(), lineups = List<List<Text>>()
+  for _ in 0..period_count {
+    // A break may change nothing, a little or everything.
+    for _ in 0..[0, 1, 3, 30][rng.below(4)] {
+      order.swap(rng.below(team_size), rng.below(order.size))
+    }
+
+    lineups.push(order[..team_size])
+    lengths.push((1 + rng.below(120)) * [1, 25, 100][rng.below(3)])
+  }
+
+  Game {
+    title: if rng.below(2) == 0 { none } else { "Otters, away" },
+    limit: if rng.below(3) == 0 { none } else { rng.below(4) },
+    squad,
+    positions: some_of(edit rng, places, team_size),
+    lengths,
+    lineups,
+  }
+}
+
+fn some_of(edit rng: random.Rng, pool: [Text], count: Int) -> List<Text> {
+  var shuffled = copy pool
+  rng.shuffle(edit shuffled)
+  shuffled[..count]
+}
+
+// The headed rows and some empty ones go anywhere among the positions.
+pub fn Game.typed(self, edit rng: random.Rng) -> Text {
+  var rows = List<List<Text>>()
+  for at, position in @positions {
+    var row: List<Text> = [position]
+    for lineup in @lineups { row.push(retyped(edit rng, lineup[at])) }
+    rows.push(row)
+  }
+
+  var lengths: List<Text> = [retyped(edit rng, "Minutes")]
+  for length in @lengths {
+    lengths.push(if rng.below(2) == 0 { minutes(length) } else { two_places(length) })
+  }
+
+  limit = if @limit is some(count) { "{count}" } else { retyped(edit rng, "unlimited") }
+  var others: List<List<Text>> = [
+    lengths,
+    [retyped(edit rng, "Reentries"), limit],
+    [retyped(edit rng, "Squad")] + @squad,
+  ]
+  if @title is some(title) { others.push([retyped(edit rng, "Game"), title]) }
+  others.grow_by(rng.below(3), [])
+  for row in others { rows.insert(rng.below(rows.size + 1), row) }
+
+  ending = ["\n", "\r\n"][rng.below(2)]
+  var text = if rng.below(4) == 0 { "\u{feff}" } else { "" }
+  for row in rows {
+    var cells = List<Text>()
+    for value in row { cells.push(cell(edit rng, value)) }
+    text.add(cells.join(",") + ",".repeat(rng.below(3)) + ending)
+  }
+
+  if rng.below(2) == 0 { text.trim_suffix(ending) } else { text }
+}
+
+fn retyped(edit rng: random.Rng, name: Str) -> Text {
+  match rng.below(4) {
+    0 => unicode.upper(name)
+    1 => unicode.lower(name).replace("ë", "e\u{308}")
+    else => name
+  }
+}
+
+fn cell(edit rng: random.Rng, value: Str) -> Text {
+  padded = " ".repeat(rng.below(2)) + value + " ".repeat(rng.below(2))
+  if value.has(',') or value.has('"') or rng.below(4) == 0 { quoted(padded) } else { padded }
+}
+
+pub fn quoted(text: Str) -> Text { `"` + text.replace(`"`, `""`) + `"` }
+
+fn two_places(hundredths: Int) -> Text { "{hundredths / 100}.{(hundredths % 100).zero_pad(2)}" }
+
+pub fn minutes(hundredths: Int) -> Text {
+  if hundredths % 100 == 0 { "{hundredths / 100}" } else { two_places(hundredths).trim_suffix("0") }
+}

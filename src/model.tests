@@ -1,0 +1,111 @@
+// A plain model of the command, which knows a game only as it was drawn, and never reads its CSV.
+import csv
+import ./drawn { Game }
+
+fn reentries(game: Game, name: Str) -> Int {
+  // Each word of a timeline such as "xx  x" is one spell on the field.
+  timeline = game.lineups.map(lineup => if lineup.has(name) { "x" } else { " " }).join("")
+  max(timeline.words().count() - 1, 0)
+}
+
+pub fn refusals(game: Game) -> Text {
+  limit = game.limit else return ""
+  var text = ""
+  for name in game.squad.filter(name => reentries(game, name) > limit) {
+    times = reentries(game, name).with_noun("time", "times")
+    text.add("subcard: {name} would reenter {times}, and the limit is {limit}\n")
+  }
+
+  text
+}
+
+fn totals(game: Game) -> List<Text> {
+  var rows: List<Text> = ["Child Minutes Reentries"]
+  for name in game.squad {
+    var played = 0
+    for n, lineup in game.lineups {
+      if lineup.has(name) { played += game.lengths[n] }
+    }
+
+    rows.push("{name} {drawn.minutes(played)} {reentries(game, name)}")
+  }
+
+  rows
+}
+
+fn heading(game: Game, n: Int) -> Text {
+  from = game.lengths[..n].sum()
+  "PERIOD {n + 1} FROM {drawn.minutes(from)} TO {drawn.minutes(from + game.lengths[n])}"
+}
+
+fn kickoff(game: Game) -> List<List<Text>> {
+  var lines = List<List<Text>>()
+  for at, position in game.positions { lines.push(["START", game.lineups[0][at], "AT", position]) }
+  bench = game.squad.filter(name => not game.lineups[0].has(name))
+  if not bench.is_empty() { lines.push(["BENCH"] + bench) }
+  lines
+}
+
+// A card quotes its words as CSV does its cells.
+fn words_of(line: Str) -> List<Text> { csv.rows(line.trim(), ' ')[0] }
+
+// One for each position that changes, less one for each ring of children who only trade places.
+fn fewest_instructions(before: [Text], after: [Text]) -> Int {
+  var count = 0
+  for start in 0..before.size {
+    // Only a ring leads back to `start`, and only from its first position does this go all the way.
+    var at = start
+    while before.find(after[at]) is some(source) and source > start { at = source }
+    if after[at] != before[start] { count += 1 }
+  }
+
+  count
+}
+
+// Follows a break's lines one at a time, and expects each remark to say what its own line did.
+fn follow_break(game: Game, n: Int, lines: [Str]) {
+  planned = game.lineups[n]
+  var field = game.lineups[n - 1]
+  if field == planned {
+    expect lines == ["  # No changes"]
+    return
+  }
+
+  expect lines.size == fewest_instructions(field, planned)
+  for line in lines {
+    (instruction, remark) = line.cut_text("  # ")
+    touched: List<Size> = match words_of(instruction) {
+      ["SWAP", first, "AND", second] => {
+        (a, b) = (index_of(game.positions, first), index_of(game.positions, second))
+        field.swap(a, b)
+        [a, b]
+      }
+      ["REPLACE", leaving, "WITH", entering] => {
+        expect not planned.has(leaving) and not field.has(entering)
+        at = index_of(field, leaving)
+        field[at] = entering
+        [at]
+      }
+      else => panic("a break has only the league's two instructions")
+    }
+
+    placed = touched.filter(at => field[at] == planned[at])
+    expect remark == placed.map(at => "{field[at]} to {game.positions[at]}").join(", ")
+  }
+
+  expect field == planned
+}
+
+fn index_of(names: [Text], name: Str) -> Size { names.find(name) else panic("{name} isn't there") }
+
+pub fn expect_card(game: Game, card: Str) {
+  var blocks = card.split_text("\n\n").map(block => block.lines())
+  if game.title is some(title) { expect blocks.remove(0) == ["GAME {drawn.quoted(title)}"] }
+
+  count = game.lineups.size
+  expect blocks.size == count + 2 and blocks[count] == ["END"]
+  for n in 0..count { expect blocks[n][0] == heading(game, n) }
+  expect blocks[0][1..].map(words_of) == kickoff(game)
+  for n in 1..count { follow_break(game, n, blocks[n][1..]) }
+  expect blocks[count + 1].map(line => line.words().list().join(" ")) == totals(game)
+}
