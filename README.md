@@ -45,6 +45,10 @@ The instructions are followed in order, and the remarks are what to call out. To
 | 3 | The old reader disagreed, so nothing was printed, or the output couldn't be written |
 
 ## How far to trust it
+**Proved,** once the file has been split into rows and cells: a plan that's accepted has just the
+title, limit, squad, period lengths and positions that its rows give, and each cell's child is in
+that row's position in that column's period.
+
 **Proved,** for every plan once it has been read, of the instructions before they become text:
 - Each can be carried out, and together they give exactly the planned lineup in every period.
 - No break has an instruction to spare: no shorter list leads to the next lineup, for any size of team.
@@ -60,4 +64,4 @@ the plan's lineups, period lengths, minutes and reentries. The table of minutes 
 text too, and has to show what the old reader counted. It's proved that no card is printed without
 passing both checks.
 
-**Only tested:** reading the plan, the wording of refusals and remarks, and the Python module.
+**Only tested:** splitting the file into cells, that a good plan is accepted, the wording of refusals and remarks, and the Python module.

@@ -13,57 +13,94 @@ table Heading | label: Str {
   minutes     | "Minutes"
 }
 
-type Row { line: Size, label: Text, values: List<Text> }
+type Row { line: Size, label: Text, key: Text, values: List<Text> }
+  claim @key == unicode.name_key(@label)
 
 fn Row.mistake(self, message: Str) -> Mistake { Mistake { line: @line, message } }
 
-type Sheet { headed: Map<Heading, Row> = Map(), positions: List<Row> = [] }
+// A heading's name is in lower case, as a key is.
+fn Row.has_heading(self, heading: Heading) -> Bool { @key == heading.name }
+
+fn Row.is_position(self) -> Bool { not Heading.all.any(heading => @has_heading(heading)) }
+
+// The rows of the file, in order.
+type Sheet { rows: List<Row> }
+  claim @rows.all_distinct(row => row.key)
 
 pub fn parse(text: Str) -> Plan {
+  // The plan has all that the rows say, and nothing else.
+  claim if succeeds {
+    read_sheet(text) returns sheet
+      and has_headed_rows(result, sheet.rows)
+      and has_position_rows(result, sheet.rows.filter(row => row.is_position()))
+  }
+
+  // A name can mean only one child.
+  claim if succeeds { result.squad.all_distinct(name => unicode.name_key(name)) }
+
   sheet = read_sheet(text)
-  title = sheet.headed.get(:game).map(row => row.only_value())
+  title = sheet.find(:game).map(row => row.only_value())
   reentry_limit = read_limit(sheet.row(:reentries))
   squad = sheet.row(:squad)
   children = index_squad(squad)
   lengths = read_lengths(sheet.row(:minutes))
 
-  if sheet.positions.is_empty() {
+  places = sheet.rows.filter(row => row.is_position())
+  if places.is_empty() {
     fail Mistake { line: none, message: "the plan has no positions" }
   }
 
-  for row in sheet.positions {
-    if row.values.size != lengths.size {
-      names = row.values.size.with_noun("name", "names")
-      fail row.mistake("{row.label} has {names} for {lengths.size.with_noun("period", "periods")}")
-    }
-  }
-
-  var periods = List<Period>()
-  for period, minutes in lengths {
-    // allow(slow-guard): checking a lineup for repeats costs no more than reading it did.
-    periods.push(Period { minutes, lineup: read_lineup(sheet.positions, period, children) })
-  }
-
-  positions = sheet.positions.map(row => row.label)
+  periods = read_periods(places, lengths, children)
+  positions = places.map(row => row.label)
   Plan { title, reentry_limit, squad: squad.values, positions, periods }
 }
 
-fn read_sheet(text: Str) -> Sheet {
-  var sheet = Sheet {}, labels = Set<Text>(), reader = csv.reader(text, ',')
-  while next_row(edit reader) is some(row) {
-    if not labels.add(unicode.name_key(row.label)) {
-      fail row.mistake("there's already a row for {row.label}")
-    }
-
-    if Heading.all.first_where(known => unicode.equals_no_case(known.label, row.label))
-        is some(heading) {
-      sheet.headed[heading] = row
+spec fn has_headed_rows(plan: Plan, rows: [Row]) -> Bool {
+  every heading: Heading {
+    if rows.any(row => row.has_heading(heading)) {
+      every row in rows {
+        if row.has_heading(heading) { has_values(plan, heading, row.values) }
+      }
     } else {
-      sheet.positions.push(row)
+      heading == :game and plan.title is none
     }
   }
+}
 
-  sheet
+spec fn has_values(plan: Plan, heading: Heading, values: [Text]) -> Bool {
+  match heading {
+    :game => values is [title] and plan.title == title
+    :reentries => values is [word]
+      and if plan.reentry_limit is some(limit) {
+        word.to_int() == limit
+      } else {
+        unicode.equals_no_case(word, "unlimited")
+      }
+    :squad => plan.squad == values
+    :minutes => plan.periods.size == values.size
+      and every n, word in values { Minutes.read(word) == plan.periods[n].minutes }
+  }
+}
+
+// Each cell names the child who has that row's position in that column's period.
+spec fn has_position_rows(plan: Plan, rows: [Row]) -> Bool {
+  plan.positions.size == rows.size and every at, row in rows {
+    plan.positions[at] == row.label
+      and row.values.size == plan.periods.size
+      and every n, name in row.values {
+        unicode.name_key(plan.squad[plan.periods[n].lineup[at]]) == unicode.name_key(name)
+      }
+  }
+}
+
+fn read_sheet(text: Str) -> Sheet {
+  var rows = List<Row>(), keys = Set<Text>(), reader = csv.reader(text, ',')
+  while next_row(edit reader) is some(row) {
+    if not keys.add(row.key) { fail row.mistake("there's already a row for {row.label}") }
+    rows.push(row)
+  }
+
+  Sheet { rows }
 }
 
 // Skips empty rows, and the empty cells with which a spreadsheet pads its shorter ones.
@@ -74,7 +111,8 @@ fn next_row(edit reader: csv.Reader) -> Row? {
 
     cells: List<Text> = reader.row.map(cell => unicode.trim(cell))
     last = cells.find_last_where(cell => not cell.is_empty()) else continue
-    row = Row { line: reader.line, label: cells[0], values: cells[1..last + 1] }
+    label = cells[0]
+    row = Row { line: reader.line, label, key: unicode.name_key(label), values: cells[1..last + 1] }
     for column, cell in cells[..last + 1] {
       if cell.is_empty() { fail row.mistake("column {column + 1} is empty") }
       if cell.chars.any(char => char.is_unsafe_to_print()) {
@@ -86,9 +124,17 @@ fn next_row(edit reader: csv.Reader) -> Row? {
   }
 }
 
+fn Sheet.find(self, heading: Heading) -> Row? {
+  claim if result is some(found) { @rows.has(found) and found.has_heading(heading) }
+  claim every row in @rows {
+    if row.has_heading(heading) { result == row }
+  }
+
+  @rows.first_where(row => row.has_heading(heading))
+}
+
 fn Sheet.row(self, heading: Heading) -> Row {
-  @headed.get(heading)
-    else fail Mistake { line: none, message: "the plan has no {heading.label} row" }
+  @find(heading) else fail Mistake { line: none, message: "the plan has no {heading.label} row" }
 }
 
 fn Row.only_value(self) -> Text {
@@ -105,6 +151,13 @@ fn read_limit(row: Row) -> Size? {
 
 // Returns each child by their name's key.
 fn index_squad(row: Row) -> Map<Text, Child> {
+  claim if succeeds { row.values.all_distinct(name => unicode.name_key(name)) }
+  claim if succeeds {
+    every key, child in result {
+      child < row.values.size and unicode.name_key(row.values[child]) == key
+    }
+  }
+
   var children = Map<Text, Child>()
   for child, name in row.values {
     key = unicode.name_key(name)
@@ -116,6 +169,11 @@ fn index_squad(row: Row) -> Map<Text, Child> {
 }
 
 fn read_lengths(row: Row) -> List<Minutes> {
+  claim if succeeds {
+    result.size == row.values.size
+      and every n, word in row.values { Minutes.read(word) == result[n] }
+  }
+
   if row.values.is_empty() { fail row.mistake("the game has no periods") }
 
   var lengths = List<Minutes>(), total: Minutes = 0
@@ -132,7 +190,42 @@ fn read_lengths(row: Row) -> List<Minutes> {
   lengths
 }
 
+fn read_periods(rows: [Row], lengths: [Minutes], children: Map<Text, Child>) -> List<Period> {
+  claim if succeeds {
+    result.size == lengths.size and every row in rows { row.values.size == lengths.size }
+  }
+
+  claim if succeeds {
+    every n, period in result {
+      period.minutes == lengths[n] and is_column(period.lineup, rows, n, children)
+    }
+  }
+
+  for row in rows {
+    if row.values.size != lengths.size {
+      names = row.values.size.with_noun("name", "names")
+      fail row.mistake("{row.label} has {names} for {lengths.size.with_noun("period", "periods")}")
+    }
+  }
+
+  var periods = List<Period>()
+  for period, minutes in lengths {
+    // allow(slow-guard): checking a lineup for repeats costs no more than reading it did.
+    periods.push(Period { minutes, lineup: read_lineup(rows, period, children) })
+  }
+
+  periods
+}
+
+spec fn is_column(lineup: [Child], rows: [Row], period: Int, children: Map<Text, Child>) -> Bool {
+  lineup.size == rows.size and every at, row in rows {
+    row.values.get(period) is some(name) and children.get(unicode.name_key(name)) == lineup[at]
+  }
+}
+
 fn read_lineup(rows: [Row], period: Size, children: Map<Text, Child>) -> List<Child> {
+  claim if succeeds { is_column(result, rows, period, children) }
+
   var lineup = List<Child>()
   for row in rows {
     name = row.values[period]
