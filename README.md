@@ -53,8 +53,8 @@ that row's position in that column's period.
 - Each can be carried out, and together they give exactly the planned lineup in every period.
 - No break has an instruction to spare: no shorter list leads to the next lineup, for any size of team.
 - A child who stays on the field between periods is never sent off.
-- A plan is refused for its reentries exactly when a child is over the limit, and the refusal holds
-  all such children and no others. Following the instructions takes nobody over the limit.
+- The command exits with 1 exactly when a child is over the limit, and its refusal names all such
+  children and no others. It prints any other plan's card, unless the check below fails. Following the instructions takes nobody over the limit.
 - The minutes and reentries worked out for a child are those that following the instructions gives.
 - Each instruction's remark is for just the positions to which it brings their planned child. Over a
   break, each child who moves or comes on is called once, and nobody else is.

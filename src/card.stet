@@ -76,17 +76,22 @@ pub proof fn totals_are_the_cards(card: Card, child: Child) {
 // The plan has these children reenter more often than its limit allows.
 pub data OverLimit { limit: Size, children: List<Child> }
 
-spec fn is_over_limit(plan: Plan, child: Child) -> Bool {
+pub spec fn is_over_limit(plan: Plan, child: Child) -> Bool {
   plan.reentry_limit is some(limit) and plan.reentries_until(child, plan.periods.size) > limit
 }
 
 pub fn Card.write(plan: Plan) -> Card {
+  claim never panics
   claim if succeeds { result.plan == plan }
   claim succeeds == every child in 0..plan.squad.size { not is_over_limit(plan, child) }
   claim if fails OverLimit { children, .. } {
     every child: Child {
       children.has(child) == (child < plan.squad.size and is_over_limit(plan, child))
     }
+  }
+
+  claim if fails OverLimit { limit, children } {
+    plan.reentry_limit == limit and children.all_distinct(child => child)
   }
 
   if plan.reentry_limit is some(limit) {

@@ -4,7 +4,8 @@
 import cli
 import io
 import system
-import ./card { Card, OverLimit }
+import ./card { Card, OverLimit, is_over_limit }
+import ./lineup { Child }
 import ./plan { Plan }
 import ./plan_file
 import ./printout
@@ -28,6 +29,13 @@ type Failure { exit: Exit, lines: List<Text> }
 fn failure(exit: Exit, line: Str) -> Failure { Failure { exit, lines: [line] } }
 
 fn read_plan(file: cli.File?) -> Plan {
+  // The plan is parsed from all that was read.
+  claim if succeeds {
+    any io.Reader.read_all(_, _) returned contents {
+      any plan_file.parse(source) returned plan { source.bytes == contents and plan == result }
+    }
+  }
+
   bytes = io.reader_or_stdin(file?.path()).read_all() catch e { fail failure(:bad_plan, "{e}") }
   text = bytes.utf8() else fail failure(:bad_plan, "the plan has to be saved as CSV in UTF-8")
   plan_file.parse(text) catch mistake {
@@ -37,6 +45,11 @@ fn read_plan(file: cli.File?) -> Plan {
 }
 
 fn refusal(plan: Plan, over: OverLimit) -> Failure {
+  claim result.exit == :over_limit and result.lines.size == over.children.size
+  claim every n, child in over.children {
+    child < plan.squad.size and names(result.lines[n], plan, child)
+  }
+
   lines = over.children.map(child => {
     times = plan.reentries(child).with_noun("time", "times")
     "{plan.squad[child]} would reenter {times}, and the limit is {over.limit}"
@@ -45,7 +58,30 @@ fn refusal(plan: Plan, over: OverLimit) -> Failure {
   Failure { exit: :over_limit, lines }
 }
 
+spec fn names(line: [u8], plan: Plan, child: Child) -> Bool {
+  plan.squad.get(child) is some(name) and (name.bytes + " would reenter ".bytes).is_prefix_of(line)
+}
+
+spec fn breaks_limit(plan: Plan) -> Bool {
+  any child in 0..plan.squad.size { is_over_limit(plan, child) }
+}
+
+// There's a line for each child who is over the limit, and no other line.
+spec fn names_those_over(lines: [Text], plan: Plan) -> Bool {
+  misses_nobody = every child in 0..plan.squad.size {
+    not is_over_limit(plan, child) or lines.any(line => names(line, plan, child))
+  }
+
+  misses_nobody and every line in lines {
+    any child in 0..plan.squad.size { is_over_limit(plan, child) and names(line, plan, child) }
+  }
+}
+
 fn run(options: Options) {
+  claim if fails Failure { exit: :over_limit, lines } {
+    any read_plan(_) returned plan { names_those_over(lines, plan) }
+  }
+
   plan = read_plan(options.file)
   written = Card.write(plan) catch over { fail refusal(plan, over) }
   text = printout.of(written)
@@ -62,15 +98,46 @@ claim before io.write_stdout(printed) {
   }
 }
 
+// It's also the printout of a Card, unaltered, so it has the instructions that the proofs are
+// about.
+claim before io.write_stdout(printed) {
+  any Card.write(_) returned card {
+    any printout.of(written) returned text { written == card and text.bytes == printed }
+  }
+}
+
 // Nothing else is printed, apart from the help.
 claim never uses Stdout except [io.write_stdout, cli.read, cli.report]
 
 fn main() -> u8 {
-  options = cli.read<Options>("subcard") catch e { return cli.report(e) }
-  run(options) catch failed {
-    for line in failed.lines { Log.line("subcard: {system.unquoted_line(line)}") }
-    return failed.exit.code
+  // Just the plans that are over the limit are refused for it, and the children are named.
+  claim (result == 1) == any read_plan(_) returned plan { breaks_limit(plan) }
+  claim if result == 1 {
+    any read_plan(_) returned plan {
+      any report(failed) returned _ { names_those_over(failed.lines, plan) }
+    }
   }
 
+  // Any other plan's card is printed, unless its check fails.
+  claim after read_plan(_) returned plan {
+    breaks_limit(plan) or io.write_stdout called or verify.check failed _
+  }
+
+  claim if read_plan called { (result == 0) == io.write_stdout returned _ }
+
+  options = cli.read<Options>("subcard") catch e { return cli.report(e) }
+  run(options) catch failed { return report(failed) }
   0
 }
+
+fn report(failed: Failure) -> u8 {
+  claim Log.line.calls.size == failed.lines.size
+  claim every line in failed.lines {
+    any complain(said) returned _ { said == line }
+  }
+
+  for line in failed.lines { complain(line) }
+  failed.exit.code
+}
+
+fn complain(line: Str) { Log.line("subcard: {system.unquoted_line(line)}") }

@@ -50,6 +50,13 @@ test "a plan that can't be read" with scenarios {
   })
 }
 
+test "a command line that can't be read" with scenarios {
+  with_tool(() => {
+    expect run_command("a b")
+      == unread("too many arguments for [PLAN]: expected at most 1 (see --help)")
+  })
+}
+
 test "nothing is printed if the reader disagrees"
     with Env = FakeEnv.new(),
       Fs, Disk = FakeDisk.new(),
@@ -57,9 +64,27 @@ test "nothing is printed if the reader disagrees"
       Stdout, Console = FakeStdout.new() {
   Fs.files["plan.csv"] = otters
   Env.arguments = ["plan.csv"]
-  League.replay.answer_next(Game { periods: [], tallies: Map() })
+  true_game = League.replay(otters_card.utf8_lossy())
+  (game, complaint) = each(
+    (Game { periods: [], tallies: Map() }, "didn't find the planned periods and lineups"),
+    (Game { ..true_game, tallies: Map() }, "counted other minutes or reentries"),
+  )
+
+  League.replay.answer_next(game)
   expect main() == 3 and Stdout.out == ""
-  expect Log.lines == ["subcard: the league's reader didn't find the planned periods and lineups"]
+  expect Log.lines == ["subcard: the league's reader {complaint}"]
+}
+
+test "a card that can't be written out is reported"
+    with Env = FakeEnv.new(),
+      Fs, Disk = FakeDisk.new(),
+      Log = FakeLog.new(),
+      Stdout, Console = FakeStdout.new() {
+  Fs.files["plan.csv"] = otters
+  Env.arguments = ["plan.csv"]
+  Stdout.write_unbuffered.answer_next(:failed(:full))
+  expect main() == 3
+  expect Log.lines == [`subcard: the output is incomplete: "standard output": the disk is full`]
 }
 
 test "every line of a card or a refusal matches a plain model" (

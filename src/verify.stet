@@ -21,6 +21,15 @@ pub fn check(plan: Plan, printout: Str) {
     }
   }
 
+  // It fails only if the reader has refused this card, or disagrees.
+  claim before League.replay(card) { card == printout }
+  claim if fails {
+    League.replay failed _
+      or any League.replay(_) returned game {
+        game != planned_game(plan) or printed_totals(printout) != game.tallies
+      }
+  }
+
   replayed = League.replay(printout) catch e { fail Disagreement.unreadable(e.message) }
   planned = planned_game(plan)
   if replayed.periods != planned.periods { fail Disagreement.periods }
