@@ -1,6 +1,7 @@
 // What a coach calls out with each of a break's instructions.
 import ./card { Card }
 import ./lineup { Child, Instruction, Lineup, Position, followed, has_no_repeats, replayed }
+import ./plan { Plan }
 import ./shortest { are_direct, is_direct }
 
 // An instruction, and the positions to which it brings their planned child.
@@ -14,6 +15,8 @@ pub fn at_break(card: Card, n: Size) -> List<Cue> {
   spec after = card.plan.periods[n + 1].lineup
   claim never panics
   claim result.map(cue => cue.step) == card.breaks[n]
+
+  claim every cue in result { fits(cue, card.plan) }
 
   // A cue calls just those whom its own instruction puts in place, and there's always someone.
   claim every done, cue in result {
@@ -39,11 +42,22 @@ pub fn at_break(card: Card, n: Size) -> List<Cue> {
       times_called(cues, at) + Int(field[at] != after[at]) == Int(before[at] != after[at])
     }
 
+    invariant every cue in cues { fits(cue, card.plan) }
+    invariant every child in field { child < card.plan.squad.size }
+
     proof each_is_direct(before, after, steps, done)
     cues.push(carry_out(edit field, planned, step))
   }
 
   cues
+}
+
+// The plan has a name for each child and position that the cue mentions.
+spec fn fits(cue: Cue, plan: Plan) -> Bool {
+  cue.placed.all(at => at < plan.positions.size) and match cue.step {
+    :replace(leaving, entering) => leaving < plan.squad.size and entering < plan.squad.size
+    :swap(a, b) => a < plan.positions.size and b < plan.positions.size
+  }
 }
 
 spec fn is_right(cue: Cue, field: [Child], after: [Child]) -> Bool {

@@ -6,10 +6,14 @@ import ./lineup { Instruction }
 import ./plan { Minutes, Plan }
 
 pub fn of(card: Card) -> Text {
+  claim never panics
+
   plan = card.plan
   var text = "", clock: Minutes = 0
   if plan.title is some(title) { text.add("GAME {word(title)}\n\n") }
   for n, period in plan.periods {
+    invariant clock.units == plan.periods[..n].sum(done => done.minutes.units)
+
     text.add("PERIOD {n + 1} FROM {number(clock)} TO {number(clock + period.minutes)}\n")
     text.add(if n == 0 { kickoff(plan) } else { break_before(card, n) })
     text.add("\n")
@@ -36,6 +40,9 @@ fn kickoff(plan: Plan) -> Text {
 
 // Each instruction has a remark for the coach to call out, which says who it puts in place.
 fn break_before(card: Card, period: Size) -> Text {
+  require 0 < period < card.plan.periods.size
+  claim never panics
+
   if card.breaks[period - 1].is_empty() { return "  # No changes\n" }
 
   plan = card.plan

@@ -39,6 +39,8 @@ pub fn check(plan: Plan, printout: Str) {
 
 // Returns none unless all that follows the card is a table with one row for each name.
 fn printed_totals(printout: Str) -> Map<Text, Tally>? {
+  claim never panics
+
   (_, below) = printout.cut_text("\nEND\n\n")
   lines = (try below).lines()
   if (try lines.first()).words().list() != ["Child", "Minutes", "Reentries"] { return none }
@@ -60,6 +62,8 @@ fn printed_totals(printout: Str) -> Map<Text, Tally>? {
 }
 
 fn planned_game(plan: Plan) -> Game {
+  claim never panics
+
   var game = Game { periods: [], tallies: Map() }
   for period in plan.periods {
     var lineup = Map<Text, Text>()
