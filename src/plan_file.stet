@@ -1,7 +1,7 @@
 // Reads a plan from CSV. A row's first cell is a heading, or else the name of a position.
 import csv
 import unicode
-import ./lineup { Child }
+import ./lineup { Child, has_no_repeats }
 import ./plan { Minutes, Period, Plan }
 
 pub data Mistake { line: Size?, message: Text }
@@ -28,6 +28,8 @@ type Sheet { rows: List<Row> }
   claim @rows.all_distinct(row => row.key)
 
 pub fn parse(text: Str) -> Plan {
+  claim never panics
+
   // The plan has all that the rows say, and nothing else.
   claim if succeeds {
     read_sheet(text) returns sheet
@@ -169,6 +171,8 @@ fn index_squad(row: Row) -> Map<Text, Child> {
 }
 
 fn read_lengths(row: Row) -> List<Minutes> {
+  claim if succeeds { result.size > 0 and result.all(minutes => minutes > 0) }
+  claim if succeeds { result.sum(minutes => minutes.units) <= Int.max_value() }
   claim if succeeds {
     result.size == row.values.size
       and every n, word in row.values { Minutes.read(word) == result[n] }
@@ -191,6 +195,8 @@ fn read_lengths(row: Row) -> List<Minutes> {
 }
 
 fn read_periods(rows: [Row], lengths: [Minutes], children: Map<Text, Child>) -> List<Period> {
+  proved require lengths.all(minutes => minutes > 0)
+  claim never panics
   claim if succeeds {
     result.size == lengths.size and every row in rows { row.values.size == lengths.size }
   }
@@ -224,7 +230,10 @@ spec fn is_column(lineup: [Child], rows: [Row], period: Int, children: Map<Text,
 }
 
 fn read_lineup(rows: [Row], period: Size, children: Map<Text, Child>) -> List<Child> {
-  claim if succeeds { is_column(result, rows, period, children) }
+  proved require every row in rows { period < row.values.size }
+  claim if succeeds {
+    is_column(result, rows, period, children) and has_no_repeats(result)
+  }
 
   var lineup = List<Child>()
   for row in rows {
