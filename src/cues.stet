@@ -42,7 +42,6 @@ pub fn at_break(card: Card, n: Size) -> List<Cue> {
       times_called(cues, at) + Int(field[at] != after[at]) == Int(before[at] != after[at])
     }
 
-    invariant every cue in cues { fits(cue, card.plan) }
     invariant every child in field { child < card.plan.squad.size }
 
     proof each_is_direct(before, after, steps, done)

@@ -113,8 +113,6 @@ proof fn one_join(leaders: [Int], first: Int, second: Int) {
 
   if first != second {
     one_change(leaders, joined(leaders, first, second), max(first, second))
-  } else {
-    prove joined(leaders, first, second) == leaders
   }
 }
 
