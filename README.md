@@ -45,23 +45,37 @@ The instructions are followed in order, and the remarks are what to call out. To
 | 3 | The old reader disagreed, so nothing was printed, or the output couldn't be written |
 
 ## How far to trust it
-**Proved,** once the file has been split into rows and cells: a plan that's accepted has just the
-title, limit, squad, period lengths and positions that its rows give, and each cell's child is in
-that row's position in that column's period.
+**Proved of reading a plan,** from the point where the file has been split into rows and cells:
+- A plan that's accepted has just the title, limit, squad, period lengths and positions that its rows
+  give. Each cell's child is in that row's position, in that column's period.
 
-**Proved,** for every plan once it has been read, of the instructions before they become text:
+**Proved of the instructions,** for every plan and size of team, before they become text:
 - Each can be carried out, and together they give exactly the planned lineup in every period.
-- No break has an instruction to spare: no shorter list leads to the next lineup, for any size of team.
+- No break has an instruction to spare: no shorter list leads to the next lineup.
 - A child who stays on the field between periods is never sent off.
-- The command exits with 1 exactly when a child is over the limit, and its refusal names all such
-  children and no others. It prints any other plan's card, unless the check below fails. Following the instructions takes nobody over the limit.
-- The minutes and reentries worked out for a child are those that following the instructions gives.
-- Each instruction's remark is for just the positions to which it brings their planned child. Over a
-  break, each child who moves or comes on is called once, and nobody else is.
+- Following them takes nobody over the reentry limit.
+- The minutes and reentries worked out for a child are those that following them gives.
+- Each is paired with just the positions to which it brings their planned child, and its remark is
+  written from those. Over a break, each child who moves or comes on is called once, and nobody else is.
+
+**Proved of the command,** once it has read a plan:
+- It exits with 1 exactly when a child is over the limit. It then prints no card, and its refusal has
+  a line that names each such child, and no other line.
+- Any other plan's card is sent to standard output, unless the check below fails or Python crashes.
+  It exits with 0 exactly when that has been written.
+- Parsing a plan, working out its card and turning that into text never panic.
 
 **Checked on every run:** the old reader replays the very text that's to be printed, and has to find
 the plan's lineups, period lengths, minutes and reentries. The table of minutes is read back from that
 text too, and has to show what the old reader counted. It's proved that no card is printed without
 passing both checks.
 
-**Only tested:** splitting the file into cells, that a good plan is accepted, the wording of refusals and remarks, and the Python module.
+**Only tested,** mostly on random games of 1 to 11 positions that are typed in many ways, with every
+line of the output compared with a plain model:
+- Splitting the file into rows and cells, which spellings are the same name, and that a good plan
+  is accepted.
+- That the text has one line for each instruction, with its own remark beside it, rightly worded. The
+  old reader skips remarks, and wouldn't notice two swaps that cancel out.
+- That a true card passes its checks.
+- The rest of a refusal's wording, and writing its lines to standard error.
+- The Python module.
