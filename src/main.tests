@@ -57,6 +57,116 @@ test "a command line that can't be read" with scenarios {
   })
 }
 
+// Ana and Ben take turns in goal, and `bench` begins on line 5.
+fn run_turns(limit: Int, bench: Str) -> CommandResult {
+  input = "Reentries,{limit}\nSquad,Ana,Ben\nMinutes,10,10,10\nGK,Ana,Ben,Ana\n{bench}\n"
+  run_command("", input)
+}
+
+test "time on the bench isn't time played" with scenarios {
+  stdout = """
+    PERIOD 1 FROM 0 TO 10
+      START Ana AT GK
+      BENCH Ben
+
+    PERIOD 2 FROM 10 TO 20
+      REPLACE Ana WITH Ben  # Ben to GK
+
+    PERIOD 3 FROM 20 TO 30
+      REPLACE Ben WITH Ana  # Ana to GK
+
+    END
+
+    Child  Minutes  Reentries
+    Ana         20          1
+    Ben         10          0
+
+    """
+  with_tool(() => {
+    expect run_turns(1, "Bench,Ben,Ana,Ben") == CommandResult { stdout }
+  })
+}
+
+test "listing the bench doesn't hide a reentry" with scenarios {
+  input = """
+    Game,U10 Saturday
+    Reentries,1
+    Squad,Ana,Ben,Cy,Dee,Eli,Fay,Gus,Hal,Ivy
+    Minutes,10,10,10,10,10
+    GK,Ana,Ana,Ben,Ben,Ben
+    LB,Ben,Hal,Hal,Ana,Ana
+    RB,Cy,Ivy,Cy,Ivy,Cy
+    LM,Dee,Dee,Ivy,Dee,Dee
+    CM,Eli,Eli,Eli,Hal,Eli
+    RM,Fay,Fay,Fay,Fay,Hal
+    ST,Gus,Gus,Gus,Gus,Ivy
+    Sub 1,Hal,Ben,Ana,Cy,Fay
+    Sub 2,Ivy,Cy,Dee,Eli,Gus
+    """
+  with_tool(() => {
+    expect run_turns(0, "Bench,Ben,Ana,Ben") == CommandResult {
+      exit_code: 1,
+      stderr: "subcard: Ana would reenter 1 time, and the limit is 0\n",
+    }
+
+    expect run_command("", input) == CommandResult {
+      exit_code: 1,
+      stderr: "subcard: Cy would reenter 2 times, and the limit is 1\n",
+    }
+  })
+}
+
+test "bench rows may come anywhere, repeat, have gaps and stop short" with scenarios {
+  input = """
+    SUB #1,,ben
+    Reentries,0
+    Squad,Ana,Ben,Cy,Dee
+    out,Cy
+    Minutes,10,12.5
+    GK,Ana,Ana
+    Out,Cy,Dee
+    Outside back,Ben,Cy
+    Bench2,,
+    """
+  stdout = """
+    PERIOD 1 FROM 0 TO 10
+      START Ana AT GK
+      START Ben AT "Outside back"
+      BENCH Cy Dee
+
+    PERIOD 2 FROM 10 TO 22.5
+      REPLACE Ben WITH Cy  # Cy to Outside back
+
+    END
+
+    Child  Minutes  Reentries
+    Ana       22.5          0
+    Ben         10          0
+    Cy        12.5          0
+    Dee          0          0
+
+    """
+  with_tool(() => { expect run_command("", input) == CommandResult { stdout } })
+}
+
+test "a wrong bench row is refused, whether or not the plan is over the limit" with scenarios {
+  limit = each(0, 1)
+  with_tool(() => {
+    expect run_turns(limit, "Resting,,Ben")
+      == unread("line 5: Ben is both at GK and on the bench in period 2")
+    expect run_turns(limit, "Subs,Ben,Anna") == unread("line 5: Anna isn't in the squad")
+    expect run_turns(limit, "Reserve,,,,Ben")
+      == unread("line 5: Ben is on the bench after the last period")
+  })
+}
+
+test "a plan with only a bench has no positions" with scenarios {
+  with_tool(() => {
+    expect run_command("", input: "Reentries,1\nSquad,Ana,Ben\nMinutes,10\nBench,Ana\n")
+      == unread("the plan has no positions")
+  })
+}
+
 test "nothing is printed if the reader disagrees"
     with Env = FakeEnv.new(),
       Fs, Disk = FakeDisk.new(),
