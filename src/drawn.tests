@@ -36,11 +36,20 @@ const names: List<Text> = [
   "END",
   "Minutes",
   "GK",
+  "Sub",
 ]
 
 const places: List<Text> = [
   "GK", "LB", "CB", "CB2", "RB", "Left wing", "Mid, left", "MID", "#10", "9", "ST", "AND", "Ana",
+  "Outside back", "Sub 1a", "Off-ball 2",
 ]
+
+const bench_labels: List<Text> = [
+  "Bench", "Sub", "Subs", "Substitute", "Substitutes", "Reserve", "Reserves", "Rest", "Resting",
+  "Out", "Off",
+]
+
+const numberings: List<Text> = ["", "", "2", " 1", " #10", "#", " # 3 4", "56789"]
 
 pub fn game(edit rng: random.Rng, team_size: TeamSize, period_count: PeriodCount) -> Game {
   squad = some_of(edit rng, names, team_size + rng.below(6))
@@ -72,8 +81,15 @@ fn some_of(edit rng: random.Rng, pool: [Text], count: Int) -> List<Text> {
   shuffled[..count]
 }
 
-// The headed rows and some empty ones go anywhere among the positions.
+pub fn one_of(edit rng: random.Rng, pool: [Text]) -> Text { pool[rng.below(pool.size)] }
+
 pub fn Game.typed(self, edit rng: random.Rng) -> Text {
+  rows = @rows(edit rng)
+  as_csv(edit rng, rows)
+}
+
+// The headed rows, any bench rows and some empty ones go anywhere among the positions.
+pub fn Game.rows(self, edit rng: random.Rng) -> List<List<Text>> {
   var rows = List<List<Text>>()
   for at, position in @positions {
     var row: List<Text> = [position]
@@ -94,8 +110,25 @@ pub fn Game.typed(self, edit rng: random.Rng) -> Text {
   ]
   if @title is some(title) { others.push([retyped(edit rng, "Game"), title]) }
   others.grow_by(rng.below(3), [])
+  for _ in 0..[0, 0, 1, 2, 8][rng.below(5)] { others.push(@bench_row(edit rng)) }
   for row in others { rows.insert(rng.below(rows.size + 1), row) }
+  rows
+}
 
+// It names only children who sit out, and may have gaps or stop short.
+pub fn Game.bench_row(self, edit rng: random.Rng) -> List<Text> {
+  label = one_of(edit rng, bench_labels) + one_of(edit rng, numberings)
+  var row: List<Text> = [retyped(edit rng, label)]
+  for lineup in @lineups {
+    if rng.below(8) == 0 { break }
+    name = one_of(edit rng, @squad.filter(child => not lineup.has(child)) + [""])
+    row.push(retyped(edit rng, name))
+  }
+
+  row
+}
+
+pub fn as_csv(edit rng: random.Rng, rows: [List<Text>]) -> Text {
   ending = ["\n", "\r\n"][rng.below(2)]
   var text = if rng.below(4) == 0 { "\u{feff}" } else { "" }
   for row in rows {

@@ -215,3 +215,28 @@ test "every line of a card or a refusal matches a plain model" (
     }
   })
 }
+
+test "one wrong name on any game's bench is refused, with its line" (
+  seed: u64,
+  size: TeamSize,
+  count: PeriodCount,
+) with scenarios {
+  var rng = random.new(seed)
+  game = drawn.game(edit rng, size, count)
+  (n, at) = (rng.below(count), rng.below(size))
+  (period, name, complaint): (Int, Text, Text) = each(
+    (n, game.lineups[n][at], "is both at {game.positions[at]} and on the bench in period {n + 1}"),
+    (n, "Stranger", "isn't in the squad"),
+    (count + n, drawn.one_of(edit rng, game.squad), "is on the bench after the last period"),
+  )
+
+  var rows = game.rows(edit rng), wrong = game.bench_row(edit rng)
+  wrong.grow_to(period + 2, "")
+  wrong[period + 1] = name
+  line = 1 + rng.below(rows.size + 1)
+  rows.insert(line - 1, wrong)
+  input = drawn.as_csv(edit rng, rows)
+  with_tool(() => {
+    expect run_command("", input) == unread("line {line}: {name} {complaint}")
+  })
+}

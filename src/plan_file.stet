@@ -13,6 +13,11 @@ table Heading | label: Str {
   minutes     | "Minutes"
 }
 
+const bench_words: List<Text> = [
+  "bench", "sub", "subs", "substitute", "substitutes", "reserve", "reserves", "rest", "resting",
+  "out", "off",
+]
+
 type Row { line: Size, label: Text, key: Text, values: List<Text> }
   claim @key == unicode.name_key(@label)
 
@@ -21,7 +26,17 @@ fn Row.mistake(self, message: Str) -> Mistake { Mistake { line: @line, message }
 // A heading's name is in lower case, as a key is.
 fn Row.has_heading(self, heading: Heading) -> Bool { @key == heading.name }
 
-fn Row.is_position(self) -> Bool { not Heading.all.any(heading => @has_heading(heading)) }
+fn Row.is_headed(self) -> Bool { Heading.all.any(heading => @has_heading(heading)) }
+
+// "Sub #2" lists children who sit out, but "Outside back" doesn't.
+fn Row.is_bench(self) -> Bool {
+  bench_words.any(word => {
+    @key.strip_prefix(word) is some(rest)
+      and rest.chars.all(char => char.is_space() or char == '#' or char.is_digit())
+  })
+}
+
+fn Row.is_position(self) -> Bool { not @is_headed() }
 
 // The rows of the file, in order.
 type Sheet { rows: List<Row> }
@@ -34,7 +49,17 @@ pub fn parse(text: Str) -> Plan {
   claim if succeeds {
     read_sheet(text) returns sheet
       and has_headed_rows(result, sheet.rows)
-      and has_position_rows(result, sheet.rows.filter(row => row.is_position()))
+      and has_position_rows(
+        result,
+        sheet.rows.filter(row => not row.is_headed() and not row.is_bench()),
+      )
+  }
+
+  // Nobody plays while they're listed on the bench.
+  claim if succeeds {
+    read_sheet(text) returns sheet and every row in sheet.rows {
+      if row.is_bench() { all_sit_out(result, row.values) }
+    }
   }
 
   // A name can mean only one child.
@@ -91,6 +116,16 @@ spec fn has_position_rows(plan: Plan, rows: [Row]) -> Bool {
       and row.values.size == plan.periods.size
       and every n, name in row.values {
         unicode.name_key(plan.squad[plan.periods[n].lineup[at]]) == unicode.name_key(name)
+      }
+  }
+}
+
+// Each name is that of a child in the squad who has no position in that column's period.
+spec fn all_sit_out(plan: Plan, names: [Text]) -> Bool {
+  every n, name in names {
+    name.is_empty()
+      or n < plan.periods.size and any child, known in plan.squad {
+        unicode.name_key(known) == unicode.name_key(name) and not plan.plays(child, n)
       }
   }
 }
