@@ -1,4 +1,4 @@
-// Reads a plan from CSV. A row's first cell is a heading, or else the name of a position.
+// Reads a plan from CSV. A row's first cell is a heading, a word for the bench or else a position.
 import csv
 import unicode
 import ./lineup { Child, has_no_repeats }
@@ -36,11 +36,17 @@ fn Row.is_bench(self) -> Bool {
   })
 }
 
-fn Row.is_position(self) -> Bool { not @is_headed() }
+fn Row.is_position(self) -> Bool { not @is_headed() and not @is_bench() }
 
 // The rows of the file, in order.
 type Sheet { rows: List<Row> }
-  claim @rows.all_distinct(row => row.key)
+  claim only_bench_repeats(@rows)
+
+spec fn only_bench_repeats(rows: [Row]) -> Bool {
+  every at, row in rows {
+    row.is_bench() or every earlier in 0..at { rows[earlier].key != row.key }
+  }
+}
 
 pub fn parse(text: Str) -> Plan {
   claim never panics
@@ -79,7 +85,12 @@ pub fn parse(text: Str) -> Plan {
 
   periods = read_periods(places, lengths, children)
   positions = places.map(row => row.label)
-  Plan { title, reentry_limit, squad: squad.values, positions, periods }
+  plan = Plan { title, reentry_limit, squad: squad.values, positions, periods }
+  for row in sheet.rows {
+    if row.is_bench() { check_bench(row, plan, children) }
+  }
+
+  plan
 }
 
 spec fn has_headed_rows(plan: Plan, rows: [Row]) -> Bool {
@@ -133,7 +144,14 @@ spec fn all_sit_out(plan: Plan, names: [Text]) -> Bool {
 fn read_sheet(text: Str) -> Sheet {
   var rows = List<Row>(), keys = Set<Text>(), reader = csv.reader(text, ',')
   while next_row(edit reader) is some(row) {
-    if not keys.add(row.key) { fail row.mistake("there's already a row for {row.label}") }
+    invariant every earlier in rows { keys.has(earlier.key) }
+    invariant only_bench_repeats(rows)
+
+    is_new = keys.add(row.key)
+    if not is_new and not row.is_bench() {
+      fail row.mistake("there's already a row for {row.label}")
+    }
+
     rows.push(row)
   }
 
@@ -150,8 +168,9 @@ fn next_row(edit reader: csv.Reader) -> Row? {
     last = cells.find_last_where(cell => not cell.is_empty()) else continue
     label = cells[0]
     row = Row { line: reader.line, label, key: unicode.name_key(label), values: cells[1..last + 1] }
+    may_have_gaps = row.is_bench()
     for column, cell in cells[..last + 1] {
-      if cell.is_empty() { fail row.mistake("column {column + 1} is empty") }
+      if cell.is_empty() and not may_have_gaps { fail row.mistake("column {column + 1} is empty") }
       if cell.chars.any(char => char.is_unsafe_to_print()) {
         fail row.mistake("column {column + 1} has a line break or a control character")
       }
@@ -186,14 +205,14 @@ fn read_limit(row: Row) -> Size? {
   fail row.mistake("expected a number of reentries or \"unlimited\", but found {word}")
 }
 
+spec fn is_index(children: Map<Text, Child>, squad: [Text]) -> Bool {
+  every key, child in children { child < squad.size and unicode.name_key(squad[child]) == key }
+}
+
 // Returns each child by their name's key.
 fn index_squad(row: Row) -> Map<Text, Child> {
   claim if succeeds { row.values.all_distinct(name => unicode.name_key(name)) }
-  claim if succeeds {
-    every key, child in result {
-      child < row.values.size and unicode.name_key(row.values[child]) == key
-    }
-  }
+  claim if succeeds { is_index(result, row.values) }
 
   var children = Map<Text, Child>()
   for child, name in row.values {
@@ -273,7 +292,7 @@ fn read_lineup(rows: [Row], period: Size, children: Map<Text, Child>) -> List<Ch
   var lineup = List<Child>()
   for row in rows {
     name = row.values[period]
-    child = children.get(unicode.name_key(name)) else fail row.mistake("{name} isn't in the squad")
+    child = read_child(row, name, children)
     if lineup.find(child) is some(other) {
       fail row.mistake(
         "{name} is at both {rows[other].label} and {row.label} in period {period + 1}"
@@ -284,4 +303,25 @@ fn read_lineup(rows: [Row], period: Size, children: Map<Text, Child>) -> List<Ch
   }
 
   lineup
+}
+
+fn read_child(row: Row, name: Str, children: Map<Text, Child>) -> Child {
+  children.get(unicode.name_key(name)) else fail row.mistake("{name} isn't in the squad")
+}
+
+// A bench row adds nothing to the plan, but has to agree with it.
+fn check_bench(row: Row, plan: Plan, children: Map<Text, Child>) {
+  proved require is_index(children, plan.squad)
+  claim if succeeds { all_sit_out(plan, row.values) }
+
+  for n, name in row.values {
+    if name.is_empty() { continue }
+
+    child = read_child(row, name, children)
+    period =
+      plan.periods.get(n) else fail row.mistake("{name} is on the bench after the last period")
+    if period.lineup.find(child) is some(at) {
+      fail row.mistake("{name} is both at {plan.positions[at]} and on the bench in period {n + 1}")
+    }
+  }
 }

@@ -79,6 +79,58 @@ test "mistakes in names are reported" {
   expect mistake_after("10,12.5", "10") == "5: GK has 2 names for 1 period"
 }
 
+test "each word for the bench is known, in any case and with any number" {
+  word = each(
+    "Bench",
+    "Sub",
+    "Subs",
+    "Substitute",
+    "Substitutes",
+    "Reserve",
+    "Reserves",
+    "Rest",
+    "Resting",
+    "Out",
+    "Off",
+  )
+  label = each(word, word.lower_ascii(), word.upper_ascii())
+    + each("", "1", " #2", "#", " 0 # 3456789", "\u{a0}1")
+  expect parse("{sample}\n{label},Zoë,Ana") == parse(sample)
+}
+
+test "any other label makes a position" {
+  label = each(
+    "Outside back",
+    "Offense",
+    "Benches",
+    "Subs bench",
+    "On the bench",
+    "Sideline",
+    "Sub A",
+    "Sub 1a",
+    "Sub-1",
+    "Sub 1.",
+    "Sub:",
+    "1 Sub",
+    "#Sub",
+    "S ub",
+    "Sub ²",
+    "Sub ٣",
+    "#9",
+  )
+  expect parse("{sample}\n{label},Zoë,Ana").positions == ["GK", "ST", label]
+}
+
+test "a bench row may repeat a label and a child" {
+  expect parse("Bench,Zoë\n{sample}\nBench,Zoë,Ana\nBench") == parse(sample)
+}
+
+test "a bench row needs a label, and can't hold a control character" {
+  expect mistake_after("GK", "Bench,Zoë\n,,Ana\nGK") == "6: column 1 is empty"
+  expect mistake_after("GK", "Bench,,A\u{1b}na\nGK")
+    == "5: column 3 has a line break or a control character"
+}
+
 test "a limit has to be a count" {
   word = each("-1", "1.5", "none", "9223372036854775807", "99999999999999999999")
   expect mistake_after("Reentries,1", "Reentries,{word}")

@@ -32,3 +32,23 @@ rotation 249 | "$PROGRAM" > card 2> refusal || code=$?
 test "$code" = 1
 test ! -s card
 grep -qx 'subcard: c0 would reenter 250 times, and the limit is 249' refusal
+
+# Nine bench rows, for the children from this place in the rotation on.
+bench() {
+  awk -v first="$1" 'BEGIN {
+    for (place = first; place < first + 9; place++) {
+      printf "\nSub"
+      for (period = 0; period < 5000; period++) printf ",c%d", (place + period) % 20
+    }
+  }'
+}
+
+rotation 250 | "$PROGRAM" > expected
+{ rotation 250; bench 11; } | "$PROGRAM" > card
+cmp expected card
+
+code=0
+{ rotation 249; bench 12; } | "$PROGRAM" > card 2> refusal || code=$?
+test "$code" = 2
+test ! -s card
+grep -qx 'subcard: line 23: c0 is both at p0 and on the bench in period 1' refusal
