@@ -34,6 +34,8 @@ pub fn at_break(card: Card, n: Size) -> List<Cue> {
       and field.size == after.size
       and has_no_repeats(field)
     invariant cues.size == done and every i, cue in cues { cue.step == steps[i] }
+
+    // Each cue so far is right for the field as it was just before its step.
     invariant every i, cue in cues {
       replayed(before, steps[..i]) is some(was) and is_right(cue, was, after)
     }

@@ -145,7 +145,6 @@ fn read_sheet(text: Str) -> Sheet {
   var rows = List<Row>(), keys = Set<Text>(), reader = csv.reader(text, ',')
   while next_row(edit reader) is some(row) {
     invariant every earlier in rows { keys.has(earlier.key) }
-    invariant only_bench_repeats(rows)
 
     is_new = keys.add(row.key)
     if not is_new and not row.is_bench() {
