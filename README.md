@@ -41,13 +41,33 @@ The instructions are followed in order, and the remarks are what to call out. To
 | Exit code | Meaning |
 |-|-|
 | 1 | The plan breaks the reentry limit, as in `Cy would reenter 1 time, and the limit is 0` |
-| 2 | The plan or the command line can't be read |
+| 2 | The plan or the command line can't be read, or a bench row is wrong |
 | 3 | The old reader disagreed, so nothing was printed, or the output couldn't be written |
+
+## Listing the bench
+A plan may also list who sits out, with a column for each period:
+
+    Sub 1,     Mary Jo,  Cy,   Ana,  Ana
+    Sub 2,     Zoë,      ,     Eli
+
+A bench row's label is Bench, Sub, Subs, Substitute, Substitutes, Reserve, Reserves, Rest, Resting,
+Out or Off, whatever its case, alone or followed only by spaces, `#` and the digits 0 to 9.
+**Any other label still makes a position,** so the children in a row called `Sideline` or `Sub A` count
+as playing.
+
+Bench rows may come anywhere and repeat a label. They may have empty cells, stop short, and list a
+resting child twice or not at all. One is refused if it names someone outside the squad, has a name
+beyond the last period, or names a child who has a position in that period. The command then exits with
+2 and gives the row's line and the name, even if the plan also breaks the reentry limit. Otherwise the
+card or the reentry refusal is that of the same plan without its bench rows.
 
 ## How far to trust it
 **Proved of reading a plan,** from the point where the file has been split into rows and cells:
 - A plan that's accepted has just the title, limit, squad, period lengths and positions that its rows
-  give. Each cell's child is in that row's position, in that column's period.
+  give. Each child in a position's row is in that position, in that column's period.
+- A bench row makes no position, so it has no part in the minutes or the reentries.
+- In a plan that's accepted, each name in a bench row is that of a child in the squad, and its column
+  is a period in which that child doesn't play.
 
 **Proved of the instructions,** for every plan and size of team, before they become text:
 - Each can be carried out, and together they give exactly the planned lineup in every period.
@@ -73,7 +93,8 @@ passing both checks.
 **Only tested,** mostly on random games of 1 to 11 positions that are typed in many ways, with every
 line of the output compared with a plain model:
 - Splitting the file into rows and cells, which spellings are the same name, and that a good plan
-  is accepted.
+  is accepted, with or without bench rows.
+- Which labels make a bench row, and that a wrong name in one exits with 2, giving the line and name.
 - That the text has one line for each instruction, with its own remark beside it, rightly worded. The
   old reader skips remarks, and wouldn't notice two swaps that cancel out.
 - That a true card passes its checks.
