@@ -116,6 +116,20 @@ test "listing the bench doesn't hide a reentry" with scenarios {
   })
 }
 
+// A spreadsheet starts each file with a byte-order mark, so two that are joined have one inside.
+// The other marks come with text that's pasted from a web page or a message.
+test "a character that can't be seen doesn't turn the bench into a position" with scenarios {
+  label = each("\u{feff}Bench", "Bench\u{200b}", "Sub\u{ad}stitute", "Sub \u{2060}1")
+  with_tool(() => {
+    expect run_turns(0, "{label},Ben,Ana,Ben") == CommandResult {
+      exit_code: 1,
+      stderr: "subcard: Ana would reenter 1 time, and the limit is 0\n",
+    }
+
+    expect run_turns(1, "{label},Ben,Ana,Ben") == run_turns(1, "")
+  })
+}
+
 test "bench rows may come anywhere, repeat, have gaps and stop short" with scenarios {
   input = """
     SUB #1,,ben
