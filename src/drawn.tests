@@ -16,6 +16,7 @@ pub data Game {
 }
 
 // Some are nearly alike, some need quotes, and some look like a heading, a keyword or a number.
+// One is spelled with a character that can't be seen, which a card has to keep.
 const names: List<Text> = [
   "An",
   "Ana",
@@ -33,6 +34,7 @@ const names: List<Text> = [
   "7",
   "Sam 2",
   "李 明",
+  "علی\u{200c}رضا",
   "END",
   "Minutes",
   "GK",
@@ -50,6 +52,18 @@ const bench_labels: List<Text> = [
 ]
 
 const numberings: List<Text> = ["", "", "2", " 1", " #10", "#", " # 3 4", "56789"]
+
+// A soft hyphen, the spaces and joiners that have no width, an emoji's selector and a byte-order
+// mark.
+const invisibles: List<Text> = [
+  "\u{ad}",
+  "\u{200b}",
+  "\u{200c}",
+  "\u{200d}",
+  "\u{2060}",
+  "\u{fe0f}",
+  "\u{feff}",
+]
 
 pub fn game(edit rng: random.Rng, team_size: TeamSize, period_count: PeriodCount) -> Game {
   squad = some_of(edit rng, names, team_size + rng.below(6))
@@ -102,14 +116,14 @@ pub fn Game.rows(self, edit rng: random.Rng) -> List<List<Text>> {
     lengths.push(if rng.below(2) == 0 { minutes(length) } else { two_places(length) })
   }
 
-  limit = if @limit is some(count) { "{count}" } else { retyped(edit rng, "unlimited") }
+  limit = if @limit is some(count) { "{count}" } else { recased(edit rng, "unlimited") }
   var others: List<List<Text>> = [
     lengths,
     [retyped(edit rng, "Reentries"), limit],
     [retyped(edit rng, "Squad")] + @squad,
   ]
   if @title is some(title) { others.push([retyped(edit rng, "Game"), title]) }
-  others.grow_by(rng.below(3), [])
+  for _ in 0..rng.below(3) { others.push([retyped(edit rng, "")]) }
   for _ in 0..[0, 0, 1, 2, 8][rng.below(5)] { others.push(@bench_row(edit rng)) }
   for row in others { rows.insert(rng.below(rows.size + 1), row) }
   rows
@@ -140,7 +154,17 @@ pub fn as_csv(edit rng: random.Rng, rows: [List<Text>]) -> Text {
   if rng.below(2) == 0 { text.trim_suffix(ending) } else { text }
 }
 
-fn retyped(edit rng: random.Rng, name: Str) -> Text {
+// Another spelling that a coach would read as the same name.
+pub fn retyped(edit rng: random.Rng, name: Str) -> Text {
+  var pieces: List<Text> = recased(edit rng, name).char_list().map(char => "{char}")
+  for _ in 0..[0, 0, 0, 1, 3][rng.below(5)] {
+    pieces.insert(rng.below(pieces.size + 1), one_of(edit rng, invisibles))
+  }
+
+  pieces.join("")
+}
+
+fn recased(edit rng: random.Rng, name: Str) -> Text {
   match rng.below(4) {
     0 => unicode.upper(name)
     1 => unicode.lower(name).replace("ë", "e\u{308}")

@@ -49,6 +49,32 @@ test "a drawn game is read exactly, however it's typed" (
   }
 }
 
+test "a child or a position can't be listed twice under two spellings" (
+  seed: u64,
+  size: TeamSize,
+  count: PeriodCount,
+) {
+  var rng = random.new(seed)
+  game = drawn.game(edit rng, size, count)
+  child = drawn.retyped(edit rng, drawn.one_of(edit rng, game.squad))
+  position = drawn.retyped(edit rng, drawn.one_of(edit rng, game.positions))
+
+  (rows, complaint): (List<List<Text>>, Text) = each(
+    (game.rows(edit rng) + [[position]], "there's already a row for {position}"),
+    (
+      drawn.Game { ..game, squad: game.squad + [child] }.rows(edit rng),
+      "{child} is in the squad twice",
+    ),
+  )
+
+  _ = parse(drawn.as_csv(edit rng, rows)) catch mistake {
+    expect mistake.message == complaint
+    return
+  }
+
+  panic("the plan was accepted")
+}
+
 // What's reported for the sample once it has this change.
 fn mistake_after(from: Str, to: Str) -> Text {
   _ = parse(sample.replace(from, to)) catch mistake {
@@ -127,8 +153,15 @@ test "a bench row may repeat a label and a child" {
 
 test "a bench row needs a label, and can't hold a control character" {
   expect mistake_after("GK", "Bench,Zoë\n,,Ana\nGK") == "6: column 1 is empty"
+  expect mistake_after("GK", "\u{200b},Zoë,Ana\nGK") == "5: column 1 is empty"
   expect mistake_after("GK", "Bench,,A\u{1b}na\nGK")
     == "5: column 3 has a line break or a control character"
+}
+
+test "a mark that changes the text's direction is refused, though it can't be seen" {
+  mark = each("\u{61c}", "\u{200e}", "\u{200f}", "\u{202e}", "\u{2066}")
+  expect mistake_after("GK", "Bench,{each("", "Zoë")}{mark}\nGK")
+    == "5: column 2 has a line break or a control character"
 }
 
 test "a limit has to be a count" {
