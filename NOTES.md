@@ -19,6 +19,8 @@
 - Every position is filled in every period, since neither instruction can change how many play.
 - A name that isn't in the Squad row is refused, so that a misspelling can't hide a reentry.
 - Names and headings match whatever their case. A name is printed as the Squad row spells it.
+- A character that can't be seen, such as a zero-width space or a byte-order mark, makes no
+  difference to a name, a heading or a label. A cell with nothing else in it is empty.
 - Rows may come in any order, and only a bench row may repeat a label. Any row that isn't Game,
   Reentries, Squad, Minutes or a bench row is a position, so a plan has no comments, and `#9` is a
   position's name.

@@ -18,8 +18,32 @@ const bench_words: List<Text> = [
   "out", "off",
 ]
 
+// Cells that a coach would read as the same word have the same key.
+fn key_of(cell: Str) -> Text {
+  var seen = ""
+  for char in cell.chars {
+    if not is_invisible(char) { seen.push_char(char) }
+  }
+
+  unicode.name_key(seen)
+}
+
+// A mark of direction doesn't count, since it changes how the text around it reads.
+fn is_invisible(char: Char) -> Bool {
+  unicode.is_default_ignorable(char) and not char.is_unsafe_to_print()
+}
+
+// A cell with nothing to see in it is empty.
+fn trimmed(cell: Str) -> Str {
+  if cell.chars.all(char => char.is_space() or is_invisible(char)) {
+    ""
+  } else {
+    unicode.trim(cell)
+  }
+}
+
 type Row { line: Size, label: Text, key: Text, values: List<Text> }
-  claim @key == unicode.name_key(@label)
+  claim @key == key_of(@label)
 
 fn Row.mistake(self, message: Str) -> Mistake { Mistake { line: @line, message } }
 
@@ -69,7 +93,7 @@ pub fn parse(text: Str) -> Plan {
   }
 
   // A name can mean only one child.
-  claim if succeeds { result.squad.all_distinct(name => unicode.name_key(name)) }
+  claim if succeeds { result.squad.all_distinct(name => key_of(name)) }
 
   sheet = read_sheet(text)
   title = sheet.find(:game).map(row => row.only_value())
@@ -126,7 +150,7 @@ spec fn has_position_rows(plan: Plan, rows: [Row]) -> Bool {
     plan.positions[at] == row.label
       and row.values.size == plan.periods.size
       and every n, name in row.values {
-        unicode.name_key(plan.squad[plan.periods[n].lineup[at]]) == unicode.name_key(name)
+        key_of(plan.squad[plan.periods[n].lineup[at]]) == key_of(name)
       }
   }
 }
@@ -136,7 +160,7 @@ spec fn all_sit_out(plan: Plan, names: [Text]) -> Bool {
   every n, name in names {
     name.is_empty()
       or n < plan.periods.size and any child, known in plan.squad {
-        unicode.name_key(known) == unicode.name_key(name) and not plan.plays(child, n)
+        key_of(known) == key_of(name) and not plan.plays(child, n)
       }
   }
 }
@@ -163,10 +187,10 @@ fn next_row(edit reader: csv.Reader) -> Row? {
     has_row = reader.next() catch e { fail Mistake { line: e.line, message: "{e.kind.message()}" } }
     if not has_row { return none }
 
-    cells: List<Text> = reader.row.map(cell => unicode.trim(cell))
+    cells: List<Text> = reader.row.map(cell => trimmed(cell))
     last = cells.find_last_where(cell => not cell.is_empty()) else continue
     label = cells[0]
-    row = Row { line: reader.line, label, key: unicode.name_key(label), values: cells[1..last + 1] }
+    row = Row { line: reader.line, label, key: key_of(label), values: cells[1..last + 1] }
     may_have_gaps = row.is_bench()
     for column, cell in cells[..last + 1] {
       if cell.is_empty() and not may_have_gaps { fail row.mistake("column {column + 1} is empty") }
@@ -205,17 +229,17 @@ fn read_limit(row: Row) -> Size? {
 }
 
 spec fn is_index(children: Map<Text, Child>, squad: [Text]) -> Bool {
-  every key, child in children { child < squad.size and unicode.name_key(squad[child]) == key }
+  every key, child in children { child < squad.size and key_of(squad[child]) == key }
 }
 
 // Returns each child by their name's key.
 fn index_squad(row: Row) -> Map<Text, Child> {
-  claim if succeeds { row.values.all_distinct(name => unicode.name_key(name)) }
+  claim if succeeds { row.values.all_distinct(name => key_of(name)) }
   claim if succeeds { is_index(result, row.values) }
 
   var children = Map<Text, Child>()
   for child, name in row.values {
-    key = unicode.name_key(name)
+    key = key_of(name)
     if children.has(key) { fail row.mistake("{name} is in the squad twice") }
     children[key] = child
   }
@@ -278,7 +302,7 @@ fn read_periods(rows: [Row], lengths: [Minutes], children: Map<Text, Child>) -> 
 
 spec fn is_column(lineup: [Child], rows: [Row], period: Int, children: Map<Text, Child>) -> Bool {
   lineup.size == rows.size and every at, row in rows {
-    row.values.get(period) is some(name) and children.get(unicode.name_key(name)) == lineup[at]
+    row.values.get(period) is some(name) and children.get(key_of(name)) == lineup[at]
   }
 }
 
@@ -305,7 +329,7 @@ fn read_lineup(rows: [Row], period: Size, children: Map<Text, Child>) -> List<Ch
 }
 
 fn read_child(row: Row, name: Str, children: Map<Text, Child>) -> Child {
-  children.get(unicode.name_key(name)) else fail row.mistake("{name} isn't in the squad")
+  children.get(key_of(name)) else fail row.mistake("{name} isn't in the squad")
 }
 
 // A bench row adds nothing to the plan, but has to agree with it.
