@@ -75,8 +75,9 @@ card or the reentry refusal is that of the same plan without its bench rows.
 - A child who stays on the field between periods is never sent off.
 - Following them takes nobody over the reentry limit.
 - The minutes and reentries worked out for a child are those that following them gives.
-- Each is paired with just the positions to which it brings their planned child, and its remark is
-  written from those. Over a break, each child who moves or comes on is called once, and nobody else is.
+- The calls worked out for an instruction are for just the children whom it puts in their planned
+  position. Over a break, each child who moves or comes on is called once, and nobody else is.
+  Writing those calls out as remarks is only tested.
 
 **Proved of the command,** once it has read a plan:
 - It exits with 1 exactly when a child is over the limit. It then prints no card, and its refusal has
@@ -92,11 +93,11 @@ passing both checks.
 
 **Only tested,** mostly on random games of 1 to 11 positions that are typed in many ways, with every
 line of the output compared with a plain model:
-- Splitting the file into rows and cells, which spellings are the same name, and that a good plan
-  is accepted, with or without bench rows.
+- Splitting the file into rows and cells, which cells are empty, which spellings are the same name or
+  heading, and that a good plan is accepted, with or without bench rows.
 - Which labels make a bench row, and that a wrong name in one exits with 2, giving the line and name.
-- That the text has one line for each instruction, with its own remark beside it, rightly worded. The
-  old reader skips remarks, and wouldn't notice two swaps that cancel out.
-- That a true card passes its checks.
+- That the text has one line for each instruction, with a remark beside it that names the right
+  children and positions. The old reader skips remarks, and wouldn't notice two swaps that cancel out.
+- That the checks pass a true card, and catch a false one.
 - The rest of a refusal's wording, and writing its lines to standard error.
 - The Python module.
