@@ -26,6 +26,7 @@ with a row for each position and a column for each period:
     MID,       Dee,   Zoë,      Zoë,      Cy
     ST,        Eli,   Eli,      Dee,      Eli
 
+A cell with a comma in it goes in quotes, with no space outside them, as in `Game,"Otters, away"`.
 `Game` is optional. `Reentries` is how often each child may come back after going off, or
 `unlimited`. This is the second period's card, and examples/otters.card has the whole output:
 
@@ -41,7 +42,7 @@ The instructions are followed in order, and the remarks are what to call out. To
 | Exit code | Meaning |
 |-|-|
 | 1 | The plan breaks the reentry limit, as in `Cy would reenter 1 time, and the limit is 0` |
-| 2 | The plan or the command line can't be read, or a bench row is wrong |
+| 2 | The plan or the command line can't be read, a bench row is wrong, or main.foreign is missing |
 | 3 | The old reader disagreed, so nothing was printed, or the output couldn't be written |
 
 ## Listing the bench
@@ -53,7 +54,7 @@ A plan may also list who sits out, with a column for each period:
 A bench row's label is Bench, Sub, Subs, Substitute, Substitutes, Reserve, Reserves, Rest, Resting,
 Out or Off, whatever its case, alone or followed only by spaces, `#` and the digits 0 to 9.
 **Any other label still makes a position,** so the children in a row called `Sideline` or `Sub A` count
-as playing.
+as playing. And `Off 1` is the bench, so call an attacking position `Offense 1`.
 
 Bench rows may come anywhere and repeat a label. They may have empty cells, stop short, and list a
 resting child twice or not at all. One is refused if it names someone outside the squad, has a name
