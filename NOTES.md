@@ -1,18 +1,10 @@
 # Notes
 
 ## Open questions
-- **Should `Off 1` be the bench?** By the rule for labels it is. So a coach who writes `Def 1` and
-  `Off 1` for defense and offense gets a card without the attackers, who have 0 minutes, and no
-  warning. `Off` with a number could be refused as unclear.
-- **Should a plan have to say how many play?** Any unknown label makes a position, with no warning.
-  So a row called `Bench:`, `Sub A` or `Absent` counts as time played and can hide a reentry, and so
-  can `Period,1,2,3` if the squad goes by shirt numbers. A file that has lost its last row gets a
-  card for a smaller team. A row such as `Players,7` would catch these, and `Off 1` too.
-- **Should more kinds of CSV be read?** Semicolons, tabs, lines that end in a lone CR, a space outside
-  a cell's quotes and a `Game` row with no title are all refused. With semicolons the message is only
-  that the plan has no Reentries row.
-- **Should Turkish capitals match?** `IŞIK` isn't taken for `Işık`, nor `ALİ` for `Ali`, so such a
-  plan is refused. Treating every i alike would accept it, but would make one name of `Sıla` and `Sila`.
+- **Should a label such as `Squad, left` decide the separator?** The separator is the first that gives
+  a Squad row. So in a file with semicolons or tabs, a position called `Squad, left`, without quotes,
+  makes it a file with commas, and the plan is refused with 2. With commas the same cells get a card.
+  That's an exception to rule 11. Asking for a Minutes row too would remove it.
 
 ## Rules that must always hold
 1. Replaying a card gives exactly the lineup that I planned, in every period.
@@ -24,6 +16,8 @@
 7. Nothing is printed unless the league's old reader has replayed it and agrees.
 8. Time on the bench never counts as time played, and listing the bench never hides a reentry.
 9. A plan that has a child both on the bench and in a position in one period gets no card.
+10. A plan that says how many play never gets a card with any other number of children on the field.
+11. The same cells get the same card or refusal, whether commas, semicolons or tabs separate them.
 
 ## Other rules
 - A reentry is each time that a child comes back on after having played and sat out. A substitute's
@@ -37,9 +31,19 @@
 - A character that can't be seen, such as a zero-width space or a byte-order mark, makes no
   difference to a name, a heading or a label. A cell with nothing else in it is empty.
 - Rows may come in any order, and only a bench row may repeat a label. Any row that isn't Game,
-  Reentries, Squad, Minutes or a bench row is a position, so a plan has no comments, and `#9` is a
-  position's name.
+  Players, Reentries, Squad, Period, Minutes or a bench row is a position, so a plan has no comments,
+  and `#9` is a position's name.
+- A Players row has one whole number of 1 or more. If the plan has another number of positions, it's
+  refused with 2, even if it also breaks the reentry limit.
+- A Period row changes no answer. It may have any number of cells, and they may be empty.
+- A Game row with no title is the same as none, so another Game row may give the title.
+- The separator is the first of comma, semicolon and tab that gives the plan a Squad row. One that
+  makes a stray quote of something above that row, or in it, doesn't give one.
+- Spaces outside a cell's quotes are ignored, and so are tabs unless they separate the cells. Any other
+  character there, even a no-break space, is refused.
 - Any kind of space counts as one in a bench row's label, such as a no-break space.
-- A cell can't hold a line break, a control character or a mark that changes the text's direction.
-- A period lasts more than 0 minutes, given to at most two decimal places.
+- A cell can't hold a line break, a control character or a mark that changes the text's direction,
+  even in a Period row, where a quote that's left open could otherwise swallow a position.
+- A period lasts more than 0 minutes, given to at most two decimal places. Zeros beyond those are
+  allowed after a point, but not after a decimal comma, so `1.000` is 1 and `1,000` is refused.
 - The minutes are listed in the squad's order, including any child who never plays.
