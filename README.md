@@ -16,6 +16,7 @@ With no file, it reads standard input. A plan is comma-separated UTF-8, as a spr
 with a row for each position and a column for each period:
 
     Game,      Otters v Herons
+    Players,   5
     Reentries, 1
     Squad,     Ana, Ben, Cy, Dee, Eli, Mary Jo, Zoë
 
@@ -42,8 +43,16 @@ The instructions are followed in order, and the remarks are what to call out. To
 | Exit code | Meaning |
 |-|-|
 | 1 | The plan breaks the reentry limit, as in `Cy would reenter 1 time, and the limit is 0` |
-| 2 | The plan or the command line can't be read, a bench row is wrong, or main.foreign is missing |
+| 2 | The plan or the command line can't be read, the Players row or a bench row is wrong, or main.foreign is missing |
 | 3 | The old reader disagreed, so nothing was printed, or the output couldn't be written |
+
+## Saying how many play
+`Players` is optional, but **put it in every plan.** Without it, a row called `Absent` counts as time
+played and can hide a reentry, and a file that has lost its last row gets a card for a smaller team.
+It takes one whole number of 1 or more. A plan with another number of positions gets no card and exits
+with 2, even if it also breaks the reentry limit. The message lists the rows that were taken for positions:
+
+    subcard: line 1: Players is 3, but the plan has 2 positions: GK, Def 1
 
 ## Listing the bench
 A plan may also list who sits out, with a column for each period:

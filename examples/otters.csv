@@ -1,4 +1,5 @@
 Game,      Otters v Herons
+Players,   5
 Reentries, 1
 Squad,     Ana, Ben, Cy, Dee, Eli, Mary Jo, Zoë
 

@@ -102,8 +102,17 @@ pub fn Game.typed(self, edit rng: random.Rng) -> Text {
   as_csv(edit rng, rows)
 }
 
-// The headed rows, any bench rows and some empty ones go anywhere among the positions.
 pub fn Game.rows(self, edit rng: random.Rng) -> List<List<Text>> {
+  var rows = @rows_without_players(edit rng)
+  if rng.below(2) == 0 {
+    rows.insert(rng.below(rows.size + 1), [retyped(edit rng, "Players"), "{@positions.size}"])
+  }
+
+  rows
+}
+
+// The headed rows, any bench rows and some empty ones go anywhere among the positions.
+pub fn Game.rows_without_players(self, edit rng: random.Rng) -> List<List<Text>> {
   var rows = List<List<Text>>()
   for at, position in @positions {
     var row: List<Text> = [position]

@@ -45,7 +45,7 @@ test "a plan that can't be read" with scenarios {
     write_file("typo", otters.replace("MID,       Dee", "MID, Dea"))
     expect run_command("missing") == unread(`"missing": no such file or folder`)
     expect run_command("latin") == unread("the plan has to be saved as CSV in UTF-8")
-    expect run_command("typo") == unread("line 9: Dea isn't in the squad")
+    expect run_command("typo") == unread("line 10: Dea isn't in the squad")
     expect run_command("", input: "") == unread("the plan has no Reentries row")
   })
 }
@@ -181,6 +181,45 @@ test "a plan with only a bench has no positions" with scenarios {
   })
 }
 
+test "a Players row catches attackers who were taken for the bench" with scenarios {
+  input = """
+    Players,3
+    Reentries,0
+    Squad,Ana,Ben,Cy,Dee
+    Minutes,10,10,10
+    GK,Ana,Ana,Ana
+    Def 1,Ben,Ben,Ben
+    Off 1,Cy,Dee,Cy
+    """
+  with_tool(() => {
+    expect run_command("", input)
+      == unread("line 1: Players is 3, but the plan has 2 positions: GK, Def 1")
+  })
+}
+
+test "a Players row catches a row of absent children, before the reentry limit" with scenarios {
+  input = """
+    Reentries,0
+    Squad,Ana,Ben,Cy
+    Minutes,10,10,10
+    GK,Ana,Ben,Ana
+    Absent,Cy,Cy,Cy
+    PLAYERS,1
+    """
+  with_tool(() => {
+    expect run_command("", input)
+      == unread("line 6: Players is 1, but the plan has 2 positions: GK, Absent")
+  })
+}
+
+test "a team can't have 0 players" with scenarios {
+  input = "Players,0\nReentries,0\nSquad,Ana,Ben\nMinutes,10,10\nGK,Ana,Ben\n"
+  with_tool(() => {
+    expect run_command("", input)
+      == unread("line 1: expected a number of players, 1 or more, but found 0")
+  })
+}
+
 test "nothing is printed if the reader disagrees"
     with Env = FakeEnv.new(),
       Fs, Disk = FakeDisk.new(),
@@ -252,5 +291,24 @@ test "one wrong name on any game's bench is refused, with its line" (
   input = drawn.as_csv(edit rng, rows)
   with_tool(() => {
     expect run_command("", input) == unread("line {line}: {name} {complaint}")
+  })
+}
+
+test "any game with the wrong number of players is refused, with its positions" (
+  seed: u64,
+  size: TeamSize,
+  count: PeriodCount,
+) with scenarios {
+  var rng = random.new(seed)
+  game = drawn.game(edit rng, size, count)
+  stated = each(size + 1, if size == 1 { 11 } else { size - 1 })
+  var rows = game.rows_without_players(edit rng)
+  line = 1 + rng.below(rows.size + 1)
+  rows.insert(line - 1, [drawn.retyped(edit rng, "Players"), "{stated}"])
+  input = drawn.as_csv(edit rng, rows)
+  found = "{size.with_noun("position", "positions")}: {game.positions.join(", ")}"
+  with_tool(() => {
+    expect run_command("", input)
+      == unread("line {line}: Players is {stated}, but the plan has {found}")
   })
 }

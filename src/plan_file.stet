@@ -8,6 +8,7 @@ pub data Mistake { line: Size?, message: Text }
 
 table Heading | label: Str {
   game        | "Game"
+  players     | "Players"
   reentries   | "Reentries"
   squad       | "Squad"
   minutes     | "Minutes"
@@ -92,6 +93,17 @@ pub fn parse(text: Str) -> Plan {
     }
   }
 
+  // A plan that says how many play has that many children on the field in every period.
+  claim if succeeds {
+    read_sheet(text) returns sheet and every row in sheet.rows {
+      if row.has_heading(:players) {
+        row.values is [word] and every period in result.periods {
+          word.to_int() == period.lineup.size and has_no_repeats(period.lineup)
+        }
+      }
+    }
+  }
+
   // A name can mean only one child.
   claim if succeeds { result.squad.all_distinct(name => key_of(name)) }
 
@@ -107,8 +119,10 @@ pub fn parse(text: Str) -> Plan {
     fail Mistake { line: none, message: "the plan has no positions" }
   }
 
-  periods = read_periods(places, lengths, children)
   positions = places.map(row => row.label)
+  if sheet.find(:players) is some(row) { check_players(row, positions) }
+
+  periods = read_periods(places, lengths, children)
   plan = Plan { title, reentry_limit, squad: squad.values, positions, periods }
   for row in sheet.rows {
     if row.is_bench() { check_bench(row, plan, children) }
@@ -124,7 +138,7 @@ spec fn has_headed_rows(plan: Plan, rows: [Row]) -> Bool {
         if row.has_heading(heading) { has_values(plan, heading, row.values) }
       }
     } else {
-      heading == :game and plan.title is none
+      heading == :players or (heading == :game and plan.title is none)
     }
   }
 }
@@ -132,6 +146,7 @@ spec fn has_headed_rows(plan: Plan, rows: [Row]) -> Bool {
 spec fn has_values(plan: Plan, heading: Heading, values: [Text]) -> Bool {
   match heading {
     :game => values is [title] and plan.title == title
+    :players => values is [word] and word.to_int() == plan.positions.size
     :reentries => values is [word]
       and if plan.reentry_limit is some(limit) {
         word.to_int() == limit
@@ -226,6 +241,21 @@ fn read_limit(row: Row) -> Size? {
   if unicode.equals_no_case(word, "unlimited") { return none }
   if word.to_int() is some(number) and Size.of(number) is some(limit) { return limit }
   fail row.mistake("expected a number of reentries or \"unlimited\", but found {word}")
+}
+
+// The labels show the coach which row was taken for a position by mistake, or is missing.
+fn check_players(row: Row, positions: [Text]) {
+  word = row.only_value()
+  if word.to_int() == positions.size { return }
+
+  // The number stays as text, so that none is too large to report.
+  digits = word.trim_prefix("+")
+  if not digits.bytes.all(byte => byte.is_digit()) or digits.bytes.all(byte => byte == '0') {
+    fail row.mistake("expected a number of players, 1 or more, but found {word}")
+  }
+
+  found = positions.size.with_noun("position", "positions")
+  fail row.mistake("Players is {word}, but the plan has {found}: {positions.join(", ")}")
 }
 
 spec fn is_index(children: Map<Text, Child>, squad: [Text]) -> Bool {

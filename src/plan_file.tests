@@ -164,6 +164,29 @@ test "a mark that changes the text's direction is refused, though it can't be se
     == "5: column 2 has a line break or a control character"
 }
 
+test "a Players row that agrees changes nothing" {
+  expect parse("{sample}\nPlayers,{each("2", "02", "+2", " 2 ,,")}") == parse(sample)
+}
+
+test "a Players row has one whole number of 1 or more" {
+  word = each("0", "00", "-2", "+", "2.0", "2.5", "two", "2v2")
+  expect mistake_after("GK", "Players,{word}\nGK")
+    == "5: expected a number of players, 1 or more, but found {word}"
+  expect mistake_after("GK", "Players{each("", ",", ",2,2")}\nGK") == "5: Players takes one value"
+  expect mistake_after("GK", "Players,2\nplayers,2\nGK") == "6: there's already a row for players"
+}
+
+test "a Players row that disagrees is refused, however large its number" {
+  word = each("1", "3", "99999999999999999999")
+  expect mistake_after("GK", "PLAYERS,{word}\nGK")
+    == "5: Players is {word}, but the plan has 2 positions: GK, ST"
+}
+
+test "a Players row notices that the last row is lost" {
+  expect mistake_after("ST,Ben,Zoë", "Players,2")
+    == "6: Players is 2, but the plan has 1 position: GK"
+}
+
 test "a limit has to be a count" {
   word = each("-1", "1.5", "none", "9223372036854775807", "99999999999999999999")
   expect mistake_after("Reentries,1", "Reentries,{word}")
