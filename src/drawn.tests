@@ -132,10 +132,22 @@ pub fn Game.rows_without_players(self, edit rng: random.Rng) -> List<List<Text>>
     [retyped(edit rng, "Squad")] + @squad,
   ]
   if @title is some(title) { others.push([retyped(edit rng, "Game"), title]) }
+  if rng.below(2) == 0 { others.push(@period_row(edit rng)) }
   for _ in 0..rng.below(3) { others.push([retyped(edit rng, "")]) }
   for _ in 0..[0, 0, 1, 2, 8][rng.below(5)] { others.push(@bench_row(edit rng)) }
   for row in others { rows.insert(rng.below(rows.size + 1), row) }
   rows
+}
+
+// It may have any number of cells, and some are spelled like a child's name.
+fn Game.period_row(self, edit rng: random.Rng) -> List<Text> {
+  var row: List<Text> = [retyped(edit rng, "Period")]
+  for n in 0..rng.below(@lineups.size + 3) {
+    child = one_of(edit rng, @squad)
+    row.push(one_of(edit rng, ["Q{n + 1}", "", child]))
+  }
+
+  row
 }
 
 // It names only children who sit out, and may have gaps or stop short.

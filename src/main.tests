@@ -45,7 +45,7 @@ test "a plan that can't be read" with scenarios {
     write_file("typo", otters.replace("MID,       Dee", "MID, Dea"))
     expect run_command("missing") == unread(`"missing": no such file or folder`)
     expect run_command("latin") == unread("the plan has to be saved as CSV in UTF-8")
-    expect run_command("typo") == unread("line 10: Dea isn't in the squad")
+    expect run_command("typo") == unread("line 11: Dea isn't in the squad")
     expect run_command("", input: "") == unread("the plan has no Reentries row")
   })
 }
@@ -218,6 +218,42 @@ test "a team can't have 0 players" with scenarios {
     expect run_command("", input)
       == unread("line 1: expected a number of players, 1 or more, but found 0")
   })
+}
+
+test "the numbers of the periods aren't taken for shirt numbers" with scenarios {
+  input = """
+    Reentries,1
+    Squad,1,2,3,4,5
+    Period,1,2,3
+    Minutes,10,10,10
+    GK,4,4,4
+    ST,2,5,2
+    Bench,5,2,5
+    Players,2
+    """
+  stdout = """
+    PERIOD 1 FROM 0 TO 10
+      START 4 AT GK
+      START 2 AT ST
+      BENCH 1 3 5
+
+    PERIOD 2 FROM 10 TO 20
+      REPLACE 2 WITH 5  # 5 to ST
+
+    PERIOD 3 FROM 20 TO 30
+      REPLACE 5 WITH 2  # 2 to ST
+
+    END
+
+    Child  Minutes  Reentries
+    1            0          0
+    2           20          1
+    3            0          0
+    4           30          0
+    5           10          0
+
+    """
+  with_tool(() => { expect run_command("", input) == CommandResult { stdout } })
 }
 
 test "nothing is printed if the reader disagrees"

@@ -11,6 +11,7 @@ table Heading | label: Str {
   players     | "Players"
   reentries   | "Reentries"
   squad       | "Squad"
+  period      | "Period"
   minutes     | "Minutes"
 }
 
@@ -138,7 +139,7 @@ spec fn has_headed_rows(plan: Plan, rows: [Row]) -> Bool {
         if row.has_heading(heading) { has_values(plan, heading, row.values) }
       }
     } else {
-      heading == :players or (heading == :game and plan.title is none)
+      heading is :players | :period or (heading == :game and plan.title is none)
     }
   }
 }
@@ -154,6 +155,7 @@ spec fn has_values(plan: Plan, heading: Heading, values: [Text]) -> Bool {
         unicode.equals_no_case(word, "unlimited")
       }
     :squad => plan.squad == values
+    :period => true  // It only names the columns.
     :minutes => plan.periods.size == values.size
       and every n, word in values { Minutes.read(word) == plan.periods[n].minutes }
   }
@@ -206,7 +208,7 @@ fn next_row(edit reader: csv.Reader) -> Row? {
     last = cells.find_last_where(cell => not cell.is_empty()) else continue
     label = cells[0]
     row = Row { line: reader.line, label, key: key_of(label), values: cells[1..last + 1] }
-    may_have_gaps = row.is_bench()
+    may_have_gaps = row.is_bench() or row.has_heading(:period)
     for column, cell in cells[..last + 1] {
       if cell.is_empty() and not may_have_gaps { fail row.mistake("column {column + 1} is empty") }
       if cell.chars.any(char => char.is_unsafe_to_print()) {

@@ -143,6 +143,8 @@ test "any other label makes a position" {
     "Sub ²",
     "Sub ٣",
     "#9",
+    "Player",
+    "Period 1",
   )
   expect parse("{sample}\n{label},Zoë,Ana").positions == ["GK", "ST", label]
 }
@@ -185,6 +187,21 @@ test "a Players row that disagrees is refused, however large its number" {
 test "a Players row notices that the last row is lost" {
   expect mistake_after("ST,Ben,Zoë", "Players,2")
     == "6: Players is 2, but the plan has 1 position: GK"
+}
+
+test "a Period row changes nothing, whatever its cells" {
+  cells = each("", ",Q1,Q2", ",Q1", ",,Q2", ",Q1,Q2,,Extra time", ",Zoë,Ana", ",Ana,Ana")
+  expect parse("{sample}\nPeriod{cells}") == parse(sample)
+}
+
+test "a heading over the columns needs its label, and can't come twice" {
+  expect mistake_after("GK", ",Q1,Q2\nGK") == "5: column 1 is empty"
+  expect mistake_after("GK", "Period\nperiod,Q1\nGK") == "6: there's already a row for period"
+}
+
+test "a quote that's left open in a Period row doesn't swallow a position" {
+  expect mistake_after("GK,Ana,Ben", "Period,\"Q1\nGK,Ana,Ben\"")
+    == "5: column 2 has a line break or a control character"
 }
 
 test "a limit has to be a count" {
