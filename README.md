@@ -29,9 +29,9 @@ with a row for each position and a column for each period:
     ST,        Eli,   Eli,      Dee,      Eli
 
 A cell with a comma in it goes in quotes, with no space outside them, as in `Game,"Otters, away"`.
-`Game` is optional, and so is `Period`, which only names the columns and may have any number of cells.
-`Reentries` is how often each child may come back after going off, or `unlimited`. This is the second
-period's card, and examples/otters.card has the whole output:
+`Game` may be left out or left empty. So may `Period`, which only names the columns, and may have any
+number of cells. `Reentries` is how often each child may come back after going off, or `unlimited`.
+This is the second period's card, and examples/otters.card has the whole output:
 
     PERIOD 2 FROM 12.5 TO 25
       SWAP RB AND LB             # Ben to RB

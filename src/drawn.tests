@@ -132,6 +132,7 @@ pub fn Game.rows_without_players(self, edit rng: random.Rng) -> List<List<Text>>
     [retyped(edit rng, "Squad")] + @squad,
   ]
   if @title is some(title) { others.push([retyped(edit rng, "Game"), title]) }
+  if rng.below(4) == 0 { others.push([retyped(edit rng, "Game")]) }
   if rng.below(2) == 0 { others.push(@period_row(edit rng)) }
   for _ in 0..rng.below(3) { others.push([retyped(edit rng, "")]) }
   for _ in 0..[0, 0, 1, 2, 8][rng.below(5)] { others.push(@bench_row(edit rng)) }

@@ -198,7 +198,8 @@ fn read_sheet(text: Str) -> Sheet {
   Sheet { rows }
 }
 
-// Skips empty rows, and the empty cells with which a spreadsheet pads its shorter ones.
+// Skips empty rows, a Game row with no title, and the empty cells with which a spreadsheet pads its
+// shorter rows.
 fn next_row(edit reader: csv.Reader) -> Row? {
   loop {
     has_row = reader.next() catch e { fail Mistake { line: e.line, message: "{e.kind.message()}" } }
@@ -208,6 +209,8 @@ fn next_row(edit reader: csv.Reader) -> Row? {
     last = cells.find_last_where(cell => not cell.is_empty()) else continue
     label = cells[0]
     row = Row { line: reader.line, label, key: key_of(label), values: cells[1..last + 1] }
+    if row.has_heading(:game) and row.values.is_empty() { continue }
+
     may_have_gaps = row.is_bench() or row.has_heading(:period)
     for column, cell in cells[..last + 1] {
       if cell.is_empty() and not may_have_gaps { fail row.mistake("column {column + 1} is empty") }

@@ -31,6 +31,13 @@ test "the title may be left out, and reentries may be unlimited" {
   expect plan == Plan { ..parse(sample), title: none, reentry_limit: none }
 }
 
+test "a Game row with no title is the same as none, even beside another Game row" {
+  untitled = each("Game", "game,,,", `Game,""`, "Game, \u{200b}")
+  expect parse(sample.replace("Game,Otters v Herons", untitled))
+    == Plan { ..parse(sample), title: none }
+  expect parse("{untitled}\n{sample}\n{untitled}") == parse(sample)
+}
+
 test "a drawn game is read exactly, however it's typed" (
   seed: u64,
   size: TeamSize,
@@ -92,6 +99,7 @@ test "mistakes in rows are reported" {
   expect mistake_after("ST", "gk") == "6: there's already a row for gk"
   expect mistake_after("Game", "Reentries") == "2: there's already a row for Reentries"
   expect mistake_after(" v ", ",") == "1: Game takes one value"
+  expect mistake_after("Game", "Game,") == "1: column 2 is empty"
   expect mistake_after("GK,Ana", "GK,") == "5: column 2 is empty"
   expect mistake_after("GK", "\"GK\nEND\"") == "5: column 1 has a line break or a control character"
   expect mistake_after("ST", "\"ST") == "6: a quote isn't closed"
