@@ -29,6 +29,7 @@ with a row for each position and a column for each period:
     ST,        Eli,   Eli,      Dee,      Eli
 
 A cell with a comma in it goes in quotes, with no space outside them, as in `Game,"Otters, away"`.
+Minutes may have a decimal comma, as in `"12,5"`, with at most two places. The card prints a point.
 `Game` may be left out or left empty. So may `Period`, which only names the columns, and may have any
 number of cells. `Reentries` is how often each child may come back after going off, or `unlimited`.
 This is the second period's card, and examples/otters.card has the whole output:

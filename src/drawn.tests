@@ -122,7 +122,8 @@ pub fn Game.rows_without_players(self, edit rng: random.Rng) -> List<List<Text>>
 
   var lengths: List<Text> = [retyped(edit rng, "Minutes")]
   for length in @lengths {
-    lengths.push(if rng.below(2) == 0 { minutes(length) } else { two_places(length) })
+    number = if rng.below(2) == 0 { minutes(length) } else { two_places(length) }
+    lengths.push(number.replace(".", one_of(edit rng, [".", ","])))
   }
 
   limit = if @limit is some(count) { "{count}" } else { recased(edit rng, "unlimited") }

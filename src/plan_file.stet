@@ -157,7 +157,7 @@ spec fn has_values(plan: Plan, heading: Heading, values: [Text]) -> Bool {
     :squad => plan.squad == values
     :period => true  // It only names the columns.
     :minutes => plan.periods.size == values.size
-      and every n, word in values { Minutes.read(word) == plan.periods[n].minutes }
+      and every n, word in values { read_minutes(word) == plan.periods[n].minutes }
   }
 }
 
@@ -287,7 +287,7 @@ fn read_lengths(row: Row) -> List<Minutes> {
   claim if succeeds { result.sum(minutes => minutes.units) <= Int.max_value() }
   claim if succeeds {
     result.size == row.values.size
-      and every n, word in row.values { Minutes.read(word) == result[n] }
+      and every n, word in row.values { read_minutes(word) == result[n] }
   }
 
   if row.values.is_empty() { fail row.mistake("the game has no periods") }
@@ -295,7 +295,7 @@ fn read_lengths(row: Row) -> List<Minutes> {
   var lengths = List<Minutes>(), total: Minutes = 0
   for word in row.values {
     mistake = row.mistake("expected a period's minutes, such as 10 or 12.5, but found {word}")
-    minutes = Minutes.read(word) else fail mistake
+    minutes = read_minutes(word) else fail mistake
     if minutes <= 0 { fail mistake }
 
     // Every later sum of minutes is a part of this one, so none of them can overflow.
@@ -304,6 +304,14 @@ fn read_lengths(row: Row) -> List<Minutes> {
   }
 
   lengths
+}
+
+fn read_minutes(word: Str) -> Minutes? {
+  (whole, some(fraction)) = word.cut(',') else return Minutes.read(word)
+
+  // Minutes.read allows more places if they're zeros, and would take 1,000 for one minute.
+  if fraction.size > Minutes.places { return none }
+  Minutes.read("{whole}.{fraction}")
 }
 
 fn read_periods(rows: [Row], lengths: [Minutes], children: Map<Text, Child>) -> List<Period> {
