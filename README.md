@@ -28,7 +28,7 @@ with a row for each position and a column for each period:
     MID,       Dee,   Zoë,      Zoë,      Cy
     ST,        Eli,   Eli,      Dee,      Eli
 
-A cell with a comma in it goes in quotes, with no space outside them, as in `Game,"Otters, away"`.
+A cell with a comma in it goes in quotes, which may have spaces around them: `Game,  "Otters, away"`.
 Minutes may have a decimal comma, as in `"12,5"`, with at most two places. The card prints a point.
 `Game` may be left out or left empty. So may `Period`, which only names the columns, and may have any
 number of cells. `Reentries` is how often each child may come back after going off, or `unlimited`.
@@ -48,6 +48,9 @@ The instructions are followed in order, and the remarks are what to call out. To
 | 1 | The plan breaks the reentry limit, as in `Cy would reenter 1 time, and the limit is 0` |
 | 2 | The plan or the command line can't be read, the Players row or a bench row is wrong, or main.foreign is missing |
 | 3 | The old reader disagreed, so nothing was printed, or the output couldn't be written |
+
+Two limits: lines have to end in LF or CR LF, and not in a lone CR. And though a name may be typed in
+any case, Turkish capitals don't match, so `IŞIK` isn't taken for `Işık`. Both are refused with 2.
 
 ## Saying how many play
 `Players` is optional, but **put it in every plan.** Without it, a row called `Absent` counts as time

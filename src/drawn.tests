@@ -196,8 +196,13 @@ fn recased(edit rng: random.Rng, name: Str) -> Text {
 }
 
 fn cell(edit rng: random.Rng, value: Str) -> Text {
-  padded = " ".repeat(rng.below(2)) + value + " ".repeat(rng.below(2))
-  if value.has(',') or value.has('"') or rng.below(4) == 0 { quoted(padded) } else { padded }
+  inside = padded(edit rng, value)
+  is_quoted = value.has(',') or value.has('"') or rng.below(4) == 0
+  if is_quoted { padded(edit rng, quoted(inside)) } else { inside }
+}
+
+fn padded(edit rng: random.Rng, text: Str) -> Text {
+  " ".repeat(rng.below(2)) + text + " ".repeat(rng.below(2))
 }
 
 pub fn quoted(text: Str) -> Text { `"` + text.replace(`"`, `""`) + `"` }

@@ -256,6 +256,35 @@ test "the numbers of the periods aren't taken for shirt numbers" with scenarios 
   with_tool(() => { expect run_command("", input) == CommandResult { stdout } })
 }
 
+test "columns may be lined up with spaces, even around quotes" with scenarios {
+  input = """
+    Game,      "Otters; away, at noon"
+    Reentries, 0
+    Squad,     Ana,    "Lee, A" , Cy;D
+    Minutes,   "7,5",  10
+    GK,        Ana,    "Lee, A"
+    """
+  stdout = """
+    GAME "Otters; away, at noon"
+
+    PERIOD 1 FROM 0 TO 7.5
+      START Ana AT GK
+      BENCH "Lee, A" Cy;D
+
+    PERIOD 2 FROM 7.5 TO 17.5
+      REPLACE Ana WITH "Lee, A"  # Lee, A to GK
+
+    END
+
+    Child   Minutes  Reentries
+    Ana         7.5          0
+    Lee, A       10          0
+    Cy;D          0          0
+
+    """
+  with_tool(() => { expect run_command("", input) == CommandResult { stdout } })
+}
+
 test "nothing is printed if the reader disagrees"
     with Env = FakeEnv.new(),
       Fs, Disk = FakeDisk.new(),

@@ -183,7 +183,8 @@ spec fn all_sit_out(plan: Plan, names: [Text]) -> Bool {
 }
 
 fn read_sheet(text: Str) -> Sheet {
-  var rows = List<Row>(), keys = Set<Text>(), reader = csv.reader(text, ',')
+  strict = csv.repair(text, ',', csv.Leniency { trim_around_quotes: true })
+  var rows = List<Row>(), keys = Set<Text>(), reader = csv.reader(strict, ',')
   while next_row(edit reader) is some(row) {
     invariant every earlier in rows { keys.has(earlier.key) }
 

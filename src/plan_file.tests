@@ -105,10 +105,30 @@ test "mistakes in rows are reported" {
   expect mistake_after("ST", "\"ST") == "6: a quote isn't closed"
 }
 
+test "spaces outside a cell's quotes are ignored" {
+  (before, after) = (each("", "  ", "\t"), each("", "  ", "\t"))
+  spaced = sample.replace("Otters v Herons", "{before}\"Otters, away\"{after}")
+  expect parse(spaced) == Plan { ..parse(sample), title: "Otters, away" }
+}
+
+test "any other stray quote is refused" {
+  expect mistake_after("GK,Ana", "GK,{each(`A"na`, `Ana"`, ` x "Ana"`)}")
+    == "5: an unquoted cell contains a quote"
+  expect mistake_after("GK,Ana", "GK,{each(`"An"a`, ` "An" a`, ` "An" "a"`)}")
+    == "5: there's text after a cell's closing quote"
+  expect mistake_after("GK,Ana", `GK, "Ana`) == "5: a quote isn't closed"
+}
+
+test "lines can't end in a lone CR" {
+  expect mistake_after("\n", "\r") == "1: a CR isn't followed by an LF"
+}
+
 test "mistakes in names are reported" {
   expect mistake_after("Squad,Ana", "Squad,Ana,ana") == "3: ana is in the squad twice"
   expect mistake_after("GK,Ana", "GK,Anna") == "5: Anna isn't in the squad"
   expect mistake_after("ST,Ben,Zoë", "ST,Ben,Ben") == "6: Ben is at both GK and ST in period 2"
+  expect mistake_after("Zoë\nMinutes", "Zoë,Işık\nBench,IŞIK\nMinutes")
+    == "4: IŞIK isn't in the squad"
   expect mistake_after("GK,Ana,Ben", "GK,Ana") == "5: GK has 1 name for 2 periods"
   expect mistake_after("10,12.5", "10") == "5: GK has 2 names for 1 period"
 }
