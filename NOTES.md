@@ -4,7 +4,8 @@
 - **Should a label such as `Squad, left` decide the separator?** The separator is the first that gives
   a Squad row. So in a file with semicolons or tabs, a position called `Squad, left`, without quotes,
   makes it a file with commas, and the plan is refused with 2. With commas the same cells get a card.
-  That's an exception to rule 11. Asking for a Minutes row too would remove it.
+  So it is with tabs, if the squad's first name begins with a comma or a semicolon. That's an exception
+  to rule 11, and asking for a Minutes row too would narrow it.
 
 ## Rules that must always hold
 1. Replaying a card gives exactly the lineup that I planned, in every period.

@@ -12,7 +12,7 @@ Building needs Python 3.11 or later and a C compiler. Keep tmp/main.foreign besi
     stet build
     tmp/main examples/otters.csv
 
-With no file, it reads standard input. A plan is comma-separated UTF-8, as a spreadsheet saves it,
+With no file, it reads standard input. A plan is CSV in UTF-8, as a spreadsheet saves it,
 with a row for each position and a column for each period:
 
     Game,      Otters v Herons
@@ -28,8 +28,6 @@ with a row for each position and a column for each period:
     MID,       Dee,   Zoë,      Zoë,      Cy
     ST,        Eli,   Eli,      Dee,      Eli
 
-A cell with a comma in it goes in quotes, which may have spaces around them: `Game,  "Otters, away"`.
-Minutes may have a decimal comma, as in `"12,5"`, with at most two places. The card prints a point.
 `Game` may be left out or left empty. So may `Period`, which only names the columns, and may have any
 number of cells. `Reentries` is how often each child may come back after going off, or `unlimited`.
 This is the second period's card, and examples/otters.card has the whole output:
@@ -48,6 +46,13 @@ The instructions are followed in order, and the remarks are what to call out. To
 | 1 | The plan breaks the reentry limit, as in `Cy would reenter 1 time, and the limit is 0` |
 | 2 | The plan or the command line can't be read, the Players row or a bench row is wrong, or main.foreign is missing |
 | 3 | The old reader disagreed, so nothing was printed, or the output couldn't be written |
+
+## Saving the sheet
+Cells may be separated by commas, semicolons or tabs, one kind for the whole file. The separator is the
+first of those three that gives the plan a Squad row. A cell that holds the separator goes in quotes,
+which may have spaces around them, as in `Game,  "Otters, away"`. Minutes may have a decimal comma, as
+in `12,5`, which needs quotes in a file with commas. They have at most two places, so `1,000` is
+refused. The card prints a point.
 
 Two limits: lines have to end in LF or CR LF, and not in a lone CR. And though a name may be typed in
 any case, Turkish capitals don't match, so `IŞIK` isn't taken for `Işık`. Both are refused with 2.

@@ -30,6 +30,7 @@ const names: List<Text> = [
   "O'Neil",
   `Jo "J"`,
   "Lee, Jr",
+  "Cy;D",
   "#9",
   "7",
   "Sam 2",
@@ -43,7 +44,7 @@ const names: List<Text> = [
 
 const places: List<Text> = [
   "GK", "LB", "CB", "CB2", "RB", "Left wing", "Mid, left", "MID", "#10", "9", "ST", "AND", "Ana",
-  "Outside back", "Sub 1a", "Off-ball 2",
+  "Outside back", "Sub 1a", "Off-ball 2", "Mid; right",
 ]
 
 const bench_labels: List<Text> = [
@@ -166,12 +167,17 @@ pub fn Game.bench_row(self, edit rng: random.Rng) -> List<Text> {
 }
 
 pub fn as_csv(edit rng: random.Rng, rows: [List<Text>]) -> Text {
+  separator = one_of(edit rng, [",", ";", "\t"])
+  separated_by(edit rng, rows, separator)
+}
+
+pub fn separated_by(edit rng: random.Rng, rows: [List<Text>], separator: Str) -> Text {
   ending = ["\n", "\r\n"][rng.below(2)]
   var text = if rng.below(4) == 0 { "\u{feff}" } else { "" }
   for row in rows {
     var cells = List<Text>()
-    for value in row { cells.push(cell(edit rng, value)) }
-    text.add(cells.join(",") + ",".repeat(rng.below(3)) + ending)
+    for value in row { cells.push(cell(edit rng, value, separator)) }
+    text.add(cells.join(separator) + separator.repeat(rng.below(3)) + ending)
   }
 
   if rng.below(2) == 0 { text.trim_suffix(ending) } else { text }
@@ -195,10 +201,11 @@ fn recased(edit rng: random.Rng, name: Str) -> Text {
   }
 }
 
-fn cell(edit rng: random.Rng, value: Str) -> Text {
+fn cell(edit rng: random.Rng, value: Str, separator: Str) -> Text {
   inside = padded(edit rng, value)
-  is_quoted = value.has(',') or value.has('"') or rng.below(4) == 0
-  if is_quoted { padded(edit rng, quoted(inside)) } else { inside }
+  is_quoted = rng.below(4) == 0 or value.contains(separator) or value.has('"')
+  in_quotes = padded(edit rng, quoted(inside))
+  if is_quoted { in_quotes } else { inside }
 }
 
 fn padded(edit rng: random.Rng, text: Str) -> Text {

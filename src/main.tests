@@ -46,7 +46,7 @@ test "a plan that can't be read" with scenarios {
     expect run_command("missing") == unread(`"missing": no such file or folder`)
     expect run_command("latin") == unread("the plan has to be saved as CSV in UTF-8")
     expect run_command("typo") == unread("line 11: Dea isn't in the squad")
-    expect run_command("", input: "") == unread("the plan has no Reentries row")
+    expect run_command("", input: "") == unread("the plan has no Squad row")
   })
 }
 
@@ -283,6 +283,47 @@ test "columns may be lined up with spaces, even around quotes" with scenarios {
 
     """
   with_tool(() => { expect run_command("", input) == CommandResult { stdout } })
+}
+
+test "a sheet that's saved with semicolons and decimal commas" with scenarios {
+  input = "Game;;;\r\nReentries;0;;\r\nSquad;Ana;Lee, A;Cy\r\nperiod;1st half;;2nd half\r\n"
+    + "Minutes;12,5;12.5;6,25\r\nGK;Ana;Lee, A;Lee, A\r\nST;Cy;Cy;Cy\r\n"
+  stdout = """
+    PERIOD 1 FROM 0 TO 12.5
+      START Ana AT GK
+      START Cy AT ST
+      BENCH "Lee, A"
+
+    PERIOD 2 FROM 12.5 TO 25
+      REPLACE Ana WITH "Lee, A"  # Lee, A to GK
+
+    PERIOD 3 FROM 25 TO 31.25
+      # No changes
+
+    END
+
+    Child   Minutes  Reentries
+    Ana        12.5          0
+    Lee, A    18.75          0
+    Cy        31.25          0
+
+    """
+  with_tool(() => {
+    expect run_command("", input) == CommandResult { stdout }
+    expect run_command("", input: "Reentries;0\nSquad;Ana;Ben\nMinutes;10;1,000\nGK;Ana;Ben\n")
+      == unread("line 3: expected a period's minutes, such as 10 or 12.5, but found 1,000")
+  })
+}
+
+test "a sheet that's saved with tabs is held to the reentry limit" with scenarios {
+  input = "Game\tOtters, away\nReentries\t0\nSquad\tAna\tBen\nMinutes\t10\t10\t10\n"
+    + "GK\tAna\tBen\tAna\nSub 1\t\tAna\tBen\n"
+  with_tool(() => {
+    expect run_command("", input) == CommandResult {
+      exit_code: 1,
+      stderr: "subcard: Ana would reenter 1 time, and the limit is 0\n",
+    }
+  })
 }
 
 test "nothing is printed if the reader disagrees"

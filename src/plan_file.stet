@@ -15,6 +15,9 @@ table Heading | label: Str {
   minutes     | "Minutes"
 }
 
+// In the order in which they're tried.
+const separators: List<csv.Separator> = [',', ';', '\t']
+
 const bench_words: List<Text> = [
   "bench", "sub", "subs", "substitute", "substitutes", "reserve", "reserves", "rest", "resting",
   "out", "off",
@@ -182,9 +185,62 @@ spec fn all_sit_out(plan: Plan, names: [Text]) -> Bool {
   }
 }
 
+fn find_separator(text: Str) -> csv.Separator {
+  var errors = List<csv.ParseError>()
+  for separator in separators {
+    is_found = has_squad_row(text, separator) catch csv.ParseError(e) {
+      errors.push(e)
+      continue
+    }
+
+    if is_found { return separator }
+  }
+
+  // If no separator reads to the end, a stray quote or a lone CR may be hiding the Squad row. The
+  // one that gets furthest is likeliest to be the file's own.
+  if errors.size == separators.size and errors.max_by(e => e.line) is some(furthest) {
+    fail csv_mistake(furthest)
+  }
+
+  fail missing_row(:squad)
+}
+
+// This leaves the checks of other rows for later, so that their mistakes can't change the
+// separator.
+fn has_squad_row(text: Str, separator: csv.Separator) -> Bool {
+  strict = as_strict_csv(text, separator)
+  var reader = csv.reader(strict, separator)
+  while reader.next() {
+    [label, ..] = reader.row else continue
+    if key_of(label) != Heading.squad.name { continue }
+
+    // Such a row may read the same with any separator, so it doesn't show which is the file's own.
+    if reader.row[1..].all(cell => trimmed(cell).is_empty()) {
+      fail Mistake { line: reader.line, message: "the squad has no names" }
+    }
+
+    return true
+  }
+
+  false
+}
+
+fn as_strict_csv(text: Str, separator: csv.Separator) -> Text {
+  csv.repair(text, separator, csv.Leniency { trim_around_quotes: true })
+}
+
+fn csv_mistake(e: csv.ParseError) -> Mistake {
+  Mistake { line: e.line, message: "{e.kind.message()}" }
+}
+
+fn missing_row(heading: Heading) -> Mistake {
+  Mistake { line: none, message: "the plan has no {heading.label} row" }
+}
+
 fn read_sheet(text: Str) -> Sheet {
-  strict = csv.repair(text, ',', csv.Leniency { trim_around_quotes: true })
-  var rows = List<Row>(), keys = Set<Text>(), reader = csv.reader(strict, ',')
+  separator = find_separator(text)
+  strict = as_strict_csv(text, separator)
+  var rows = List<Row>(), keys = Set<Text>(), reader = csv.reader(strict, separator)
   while next_row(edit reader) is some(row) {
     invariant every earlier in rows { keys.has(earlier.key) }
 
@@ -203,7 +259,7 @@ fn read_sheet(text: Str) -> Sheet {
 // shorter rows.
 fn next_row(edit reader: csv.Reader) -> Row? {
   loop {
-    has_row = reader.next() catch e { fail Mistake { line: e.line, message: "{e.kind.message()}" } }
+    has_row = reader.next() catch e { fail csv_mistake(e) }
     if not has_row { return none }
 
     cells: List<Text> = reader.row.map(cell => trimmed(cell))
@@ -233,9 +289,7 @@ fn Sheet.find(self, heading: Heading) -> Row? {
   @rows.first_where(row => row.has_heading(heading))
 }
 
-fn Sheet.row(self, heading: Heading) -> Row {
-  @find(heading) else fail Mistake { line: none, message: "the plan has no {heading.label} row" }
-}
+fn Sheet.row(self, heading: Heading) -> Row { @find(heading) else fail missing_row(heading) }
 
 fn Row.only_value(self) -> Text {
   [value] = @values else fail @mistake("{@label} takes one value")

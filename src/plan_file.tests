@@ -82,9 +82,61 @@ test "a child or a position can't be listed twice under two spellings" (
   panic("the plan was accepted")
 }
 
+fn outcome_of(text: Str) -> (Plan?, Mistake?) {
+  plan = parse(text) catch mistake { return (none, mistake) }
+  (plan, none)
+}
+
+test "the same cells, right or wrong, are read alike with any separator" (
+  seed: u64,
+  size: TeamSize,
+  count: PeriodCount,
+) {
+  var rng = random.new(seed)
+  game = drawn.game(edit rng, size, count)
+  var rows = game.rows(edit rng)
+  words: List<Text> = ["", "Ana", "3", "1,5", "1,000", "a;b", "a\tb", `"`, "Game", "Period", "Sub"]
+  for _ in 0..each(0..3) {
+    edit row = rows[rng.below(rows.size)]
+    row[rng.below(row.size)] = drawn.one_of(edit rng, words)
+  }
+
+  // Both are typed alike, since a U+FEFF that begins a file isn't part of its first cell.
+  var same_rng = copy rng
+  with_commas = outcome_of(drawn.separated_by(edit rng, rows, ","))
+  expect outcome_of(drawn.separated_by(edit same_rng, rows, each(";", "\t"))) == with_commas
+}
+
+test "the separator is the first of comma, semicolon and tab that gives a Squad row" {
+  expect parse("Squad;Ana,Zoë,Ana\n{sample}").positions == ["Squad;Ana", "GK", "ST"]
+  expect mistake_in(sample.replace(",", ";") + "\nSquad, left;Zoë;Ana")
+    == "the plan has no Reentries row"
+  expect mistake_in(sample.replace(",", "\t") + "\nSquad;Ana")
+    == "1: column 1 has a line break or a control character"
+  expect mistake_after(",", "|") == "the plan has no Squad row"
+}
+
+test "a Squad row with no names gets the same refusal with any separator" {
+  text = sample.replace("Squad,Ana,Ben,Zoë", each("Squad", "Squad,,,"))
+  expect mistake_in(text.replace(",", each(",", ";", "\t"))) == "3: the squad has no names"
+}
+
+test "a file has one kind of separator" {
+  expect mistake_after("ST,Ben,Zoë", "ST;Ben;Zoë") == "6: ST;Ben;Zoë has 0 names for 2 periods"
+}
+
+test "good quotes aren't blamed for a missing Squad row, or for a stray quote above it" {
+  text = sample.replace("Otters v Herons", `"Otters"`).replace(",", each(",", ";", "\t"))
+  expect mistake_in(text.replace("Squad", "Team")) == "the plan has no Squad row"
+  expect mistake_in(text.replace("Reentries", `"Re"entries`))
+    == "2: there's text after a cell's closing quote"
+}
+
 // What's reported for the sample once it has this change.
-fn mistake_after(from: Str, to: Str) -> Text {
-  _ = parse(sample.replace(from, to)) catch mistake {
+fn mistake_after(from: Str, to: Str) -> Text { mistake_in(sample.replace(from, to)) }
+
+fn mistake_in(text: Str) -> Text {
+  _ = parse(text) catch mistake {
     return if mistake.line is some(line) { "{line}: {mistake.message}" } else { mistake.message }
   }
 
@@ -92,7 +144,8 @@ fn mistake_after(from: Str, to: Str) -> Text {
 }
 
 test "mistakes in rows are reported" {
-  expect mistake_after(sample, "") == "the plan has no Reentries row"
+  expect mistake_after(sample, "") == "the plan has no Squad row"
+  expect mistake_after("Reentries,1", "") == "the plan has no Reentries row"
   expect mistake_after("Squad", "Team") == "the plan has no Squad row"
   expect mistake_after("Minutes,10,12.5", "") == "the plan has no Minutes row"
   expect mistake_after("GK,Ana,Ben\nST,Ben,Zoë", "") == "the plan has no positions"
@@ -103,6 +156,7 @@ test "mistakes in rows are reported" {
   expect mistake_after("GK,Ana", "GK,") == "5: column 2 is empty"
   expect mistake_after("GK", "\"GK\nEND\"") == "5: column 1 has a line break or a control character"
   expect mistake_after("ST", "\"ST") == "6: a quote isn't closed"
+  expect mistake_after("Otters", "\"Otters") == "1: a quote isn't closed"
 }
 
 test "spaces outside a cell's quotes are ignored" {
