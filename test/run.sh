@@ -52,3 +52,19 @@ code=0
 test "$code" = 2
 test ! -s card
 grep -qx 'subcard: line 23: c0 is both at p0 and on the bench in period 1' refusal
+
+# The same game as other spreadsheets save it, with a heading over every column.
+for separator in ';' '\t'; do
+  { printf 'Players,11\nPeriod,'; seq -s , 5000; rotation 250; bench 11; } \
+    | tr , "$separator" | "$PROGRAM" > card
+  cmp expected card
+done
+
+# However many positions there are, a wrong number of players lists them all.
+code=0
+{ printf 'Players,7\nReentries,0\nMinutes,1\nSquad,'; seq -s , 1000; seq 1000 | sed 's/.*/p&,&/'; } \
+  | "$PROGRAM" > card 2> refusal || code=$?
+test "$code" = 2
+test ! -s card
+labels=$(seq -s ', ' -f p%g 1000)
+test "$(cat refusal)" = "subcard: line 1: Players is 7, but the plan has 1,000 positions: $labels"
