@@ -74,7 +74,8 @@ A plan may also list who sits out, with a column for each period:
 A bench row's label is Bench, Sub, Subs, Substitute, Substitutes, Reserve, Reserves, Rest, Resting,
 Out or Off, whatever its case, alone or followed only by spaces, `#` and the digits 0 to 9.
 **Any other label still makes a position,** so the children in a row called `Sideline` or `Sub A` count
-as playing. And `Off 1` is the bench, so call an attacking position `Offense 1`.
+as playing. And `Off 1` is the bench, so call an attacking position `Offense 1`. A Players row catches
+either mistake, unless two of them cancel out.
 
 Bench rows may come anywhere and repeat a label. They may have empty cells, stop short, and list a
 resting child twice or not at all. One is refused if it names someone outside the squad, has a name
@@ -86,7 +87,8 @@ card or the reentry refusal is that of the same plan without its bench rows.
 **Proved of reading a plan,** from the point where the file has been split into rows and cells:
 - A plan that's accepted has just the title, limit, squad, period lengths and positions that its rows
   give. Each child in a position's row is in that position, in that column's period.
-- A bench row makes no position, so it has no part in the minutes or the reentries.
+- If an accepted plan has a Players row, every period has just that many children on the field.
+- A bench row or a Period row makes no position, so it has no part in the minutes or the reentries.
 - In a plan that's accepted, each name in a bench row is that of a child in the squad, and its column
   is a period in which that child doesn't play.
 
@@ -114,8 +116,12 @@ passing both checks.
 
 **Only tested,** mostly on random games of 1 to 11 positions that are typed in many ways, with every
 line of the output compared with a plain model:
-- Splitting the file into rows and cells, which cells are empty, which spellings are the same name or
-  heading, and that a good plan is accepted, with or without bench rows.
+- Finding the separator, splitting the file into rows and cells, and that the same cells get the same
+  answer with commas, semicolons or tabs. NOTES.md has an exception, for a label such as `Squad, left`.
+- Which cells are empty, skipping a Game row with no title, which spellings are the same name or
+  heading, and the value of minutes that have a decimal comma.
+- That a good plan is accepted, with or without Players, Period and bench rows, and that a wrong
+  Players row exits with 2, giving its line, both numbers and the positions.
 - Which labels make a bench row, and that a wrong name in one exits with 2, giving the line and name.
 - That the text has one line for each instruction, with a remark beside it that names the right
   children and positions. The old reader skips remarks, and wouldn't notice two swaps that cancel out.
