@@ -1,29 +1,41 @@
 # Notes
 
 ## Open questions
-- **Should a label such as `Squad, left` decide the separator?** The separator is the first that gives
-  a Squad row. So in a file with semicolons or tabs, a position called `Squad, left`, without quotes,
-  makes it a file with commas, and the plan is refused with 2. With commas the same cells get a card.
-  So it is with tabs, if the squad's first name begins with a comma or a semicolon. That's an exception
-  to rule 11, and asking for a Minutes row too would narrow it.
+None.
 
 ## Rules that must always hold
 1. Replaying a card gives exactly the lineup that I planned, in every period.
 2. A child who stays on the field between periods is never sent off and brought back.
-3. A plan that breaks the reentry limit is refused, with the child named. A plan within it isn't.
-4. Following the card never takes a child over the reentry limit.
+3. A plan that breaks the game's reentry limit is refused, with the child named.
+   A plan within every limit isn't.
+4. Following the card never takes a child over a reentry limit, the game's or a half's.
 5. The card has no instruction to spare.
 6. The minutes printed for a child are the minutes that the card gives that child.
 7. Nothing is printed unless the league's old reader has replayed it and agrees.
 8. Time on the bench never counts as time played, and listing the bench never hides a reentry.
 9. A plan that has a child both on the bench and in a position in one period gets no card.
 10. A plan that says how many play never gets a card with any other number of children on the field.
-11. The same cells get the same card or refusal, whether commas, semicolons or tabs separate them.
+11. The same cells get the same card or refusal, whether commas, semicolons or tabs separate them,
+    so long as a cell such as `Squad, left` is in quotes.
+12. A plan that takes a child over a half's limit is refused, with the child and the half named. A plan
+    within every limit isn't.
+13. The lineup, minutes and reentries printed for a half are those that the league's reader finds on
+    replaying the card.
 
 ## Other rules
 - A reentry is each time that a child comes back on after having played and sat out. A substitute's
-  first entry isn't one, and nor is a change of position. Half time is a break like any other.
-- The limit that a plan states is one number for each child over the whole game.
+  first entry isn't one, and nor is a change of position. For the game's count, half time is a
+  break like any other. A half's count looks at that half alone, so the first spell in it is free.
+- Reentries limits each child over the whole game, and Half reentries in each half. Both apply.
+  Reentries may be left out only if there's a Half reentries row, which needs a Half row.
+- A refusal has a line for each child and each limit broken, in squad order, and for each child the
+  game first and then the halves. It lists the periods of all the reentries that it counts.
+- A Half row has a 1 under the first period, so one with no numbers, or with an empty first cell, is
+  refused. A row of nothing but 1s makes one half, which gets its table.
+- The numbers in Half and Half reentries rows may be written as `01` or `+1`, but not as `1.0`. A
+  half's limit may be of any size.
+- The first period of each half but the first ends with remarks that give its lineup and any bench.
+  With a Half row, each half has a table of its own minutes and reentries.
 - The card's wording is defined by legacy/league_cards.py.
 - Every position is filled in every period, since neither instruction can change how many play.
 - A name that isn't in the Squad row is refused, so that a misspelling can't hide a reentry.
@@ -32,10 +44,10 @@
 - A character that can't be seen, such as a zero-width space or a byte-order mark, makes no
   difference to a name, a heading or a label. A cell with nothing else in it is empty.
 - Rows may come in any order, and only a bench row may repeat a label. Any row that isn't Game,
-  Players, Reentries, Squad, Period, Minutes or a bench row is a position, so a plan has no comments,
-  and `#9` is a position's name.
+  Players, Reentries, Half, Half reentries, Squad, Period, Minutes or a bench row is a position, so a
+  plan has no comments, and `#9` is a position's name. `Half reentries` has one ordinary space in it.
 - A Players row has one whole number of 1 or more. If the plan has another number of positions, it's
-  refused with 2, even if it also breaks the reentry limit.
+  refused with 2, even if it also breaks a reentry limit.
 - A Period row changes no answer. It may have any number of cells, and they may be empty.
 - A Game row with no title is the same as none, so another Game row may give the title.
 - The separator is the first of comma, semicolon and tab that gives the plan a Squad row. One that
