@@ -54,6 +54,10 @@ which may have spaces around them, as in `Game,  "Otters, away"`. Minutes may ha
 in `12,5`, which needs quotes in a file with commas. They have at most two places, so `1,000` is
 refused. The card prints a point.
 
+**A cell such as `Squad, left` needs quotes,** whatever the separator. Without them, commas give the plan
+a Squad row, so it's read as a file with commas and refused. In a file with tabs, the squad's first name
+needs them too, if it begins with a comma or a semicolon.
+
 Two limits: lines have to end in LF or CR LF, and not in a lone CR. And though a name may be typed in
 any case, Turkish capitals don't match, so `IŞIK` isn't taken for `Işık`. Both are refused with 2.
 
@@ -117,7 +121,7 @@ passing both checks.
 **Only tested,** mostly on random games of 1 to 11 positions that are typed in many ways, with every
 line of the output compared with a plain model:
 - Finding the separator, splitting the file into rows and cells, and that the same cells get the same
-  answer with commas, semicolons or tabs. NOTES.md has an exception, for a label such as `Squad, left`.
+  answer with commas, semicolons or tabs. A cell such as `Squad, left` has to be in quotes for that.
 - Which cells are empty, skipping a Game row with no title, which spellings are the same name or
   heading, and the value of minutes that have a decimal comma.
 - That a good plan is accepted, with or without Players, Period and bench rows, and that a wrong

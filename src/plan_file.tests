@@ -116,6 +116,15 @@ test "the separator is the first of comma, semicolon and tab that gives a Squad 
   expect mistake_after(",", "|") == "the plan has no Squad row"
 }
 
+test "a cell that's in quotes doesn't decide the separator" {
+  separator = each(";", "\t")
+  text = sample.replace(",", separator)
+  expect parse(text.replace("ST", `"Squad, left"`)).positions == ["GK", "Squad, left"]
+
+  name = each(",Ana", ";Ana")
+  expect parse(text.replace("Ana", drawn.quoted(name))).squad == [name, "Ben", "Zoë"]
+}
+
 test "a Squad row with no names gets the same refusal with any separator" {
   text = sample.replace("Squad,Ana,Ben,Zoë", each("Squad", "Squad,,,"))
   expect mistake_in(text.replace(",", each(",", ";", "\t"))) == "3: the squad has no names"
