@@ -43,7 +43,7 @@ The instructions are followed in order, and the remarks are what to call out. To
 
 | Exit code | Meaning |
 |-|-|
-| 1 | The plan breaks the reentry limit, as in `Cy would reenter 1 time, and the limit is 0` |
+| 1 | The plan breaks the reentry limit, as in `Cy would reenter 1 time, and the limit is 0 (period 3)` |
 | 2 | The plan or the command line can't be read, the Players row or a bench row is wrong, or main.foreign is missing |
 | 3 | The old reader disagreed, so nothing was printed, or the output couldn't be written |
 

@@ -51,11 +51,18 @@ fn refusal(plan: Plan, over: OverLimit) -> Failure {
   }
 
   lines = over.children.map(child => {
-    times = plan.reentries(child).with_noun("time", "times")
-    "{plan.squad[child]} would reenter {times}, and the limit is {over.limit}"
+    periods = plan.reentry_periods(child)
+    times = periods.size.with_noun("time", "times")
+    "{plan.squad[child]} would reenter {times}, and the limit is {over.limit} ({listed(periods)})"
   })
 
   Failure { exit: :over_limit, lines }
+}
+
+// As the card numbers them.
+fn listed(periods: [Size]) -> Text {
+  numbers = periods.map(period => "{period + 1}").join(", ")
+  if periods.size == 1 { "period {numbers}" } else { "periods {numbers}" }
 }
 
 spec fn names(line: [u8], plan: Plan, child: Child) -> Bool {

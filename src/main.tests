@@ -26,9 +26,9 @@ test "a plan over the limit names each child, and prints no card" with scenarios
       == CommandResult {
         exit_code: 1,
         stderr: """
-          subcard: Cy would reenter 1 time, and the limit is 0
-          subcard: Dee would reenter 1 time, and the limit is 0
-          subcard: Eli would reenter 1 time, and the limit is 0
+          subcard: Cy would reenter 1 time, and the limit is 0 (period 3)
+          subcard: Dee would reenter 1 time, and the limit is 0 (period 3)
+          subcard: Eli would reenter 1 time, and the limit is 0 (period 4)
 
           """,
       }
@@ -106,12 +106,12 @@ test "listing the bench doesn't hide a reentry" with scenarios {
   with_tool(() => {
     expect run_turns(0, "Bench,Ben,Ana,Ben") == CommandResult {
       exit_code: 1,
-      stderr: "subcard: Ana would reenter 1 time, and the limit is 0\n",
+      stderr: "subcard: Ana would reenter 1 time, and the limit is 0 (period 3)\n",
     }
 
     expect run_command("", input) == CommandResult {
       exit_code: 1,
-      stderr: "subcard: Cy would reenter 2 times, and the limit is 1\n",
+      stderr: "subcard: Cy would reenter 2 times, and the limit is 1 (periods 3, 5)\n",
     }
   })
 }
@@ -123,7 +123,7 @@ test "a character that can't be seen doesn't turn the bench into a position" wit
   with_tool(() => {
     expect run_turns(0, "{label},Ben,Ana,Ben") == CommandResult {
       exit_code: 1,
-      stderr: "subcard: Ana would reenter 1 time, and the limit is 0\n",
+      stderr: "subcard: Ana would reenter 1 time, and the limit is 0 (period 3)\n",
     }
 
     expect run_turns(1, "{label},Ben,Ana,Ben") == run_turns(1, "")
@@ -321,7 +321,7 @@ test "a sheet that's saved with tabs is held to the reentry limit" with scenario
   with_tool(() => {
     expect run_command("", input) == CommandResult {
       exit_code: 1,
-      stderr: "subcard: Ana would reenter 1 time, and the limit is 0\n",
+      stderr: "subcard: Ana would reenter 1 time, and the limit is 0 (period 3)\n",
     }
   })
 }

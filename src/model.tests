@@ -2,18 +2,27 @@
 import csv
 import ./drawn { Game }
 
-fn reentries(game: Game, name: Str) -> Int {
-  // Each word of a timeline such as "xx  x" is one spell on the field.
-  timeline = game.lineups.map(lineup => if lineup.has(name) { "x" } else { " " }).join("")
-  max(timeline.words().count() - 1, 0)
+// The number of the period in which each spell on the field begins, but for the first spell.
+fn reentries(game: Game, name: Str) -> List<Int> {
+  var spells = List<Int>(), was_on = false
+  for n, lineup in game.lineups {
+    if lineup.has(name) and not was_on { spells.push(n + 1) }
+    was_on = lineup.has(name)
+  }
+
+  if spells.is_empty() { [] } else { spells[1..] }
 }
 
 pub fn refusals(game: Game) -> Text {
   limit = game.limit else return ""
   var text = ""
-  for name in game.squad.filter(name => reentries(game, name) > limit) {
-    times = reentries(game, name).with_noun("time", "times")
-    text.add("subcard: {name} would reenter {times}, and the limit is {limit}\n")
+  for name in game.squad {
+    periods = reentries(game, name).map(number => "{number}")
+    if periods.size <= limit { continue }
+
+    plural = if periods.size == 1 { "" } else { "s" }
+    text.add("subcard: {name} would reenter {periods.size} time{plural}, and the limit is {limit}")
+    text.add(" (period{plural} {periods.join(", ")})\n")
   }
 
   text
@@ -27,7 +36,7 @@ fn totals(game: Game) -> List<Text> {
       if lineup.has(name) { played += game.lengths[n] }
     }
 
-    rows.push("{name} {drawn.minutes(played)} {reentries(game, name)}")
+    rows.push("{name} {drawn.minutes(played)} {reentries(game, name).size}")
   }
 
   rows

@@ -63,14 +63,22 @@ pub spec fn Plan.reentries_until(self, child: Child, until: Int) -> Int {
 pub fn Plan.reentries(self, child: Child) -> Int {
   claim result == @reentries_until(child, @periods.size)
 
-  var count = 0, has_played = false
+  @reentry_periods(child).size
+}
+
+pub fn Plan.reentry_periods(self, child: Child) -> List<Size> {
+  claim result.size == @reentries_until(child, @periods.size)
+  claim every period: Size { result.has(period) == @reenters(child, period) }
+
+  var found = List<Size>(), has_played = false
   for period in 0..@periods.size {
-    invariant count == @reentries_until(child, period) and has_played == @has_played(child, period)
+    invariant found.size == @reentries_until(child, period)
+    invariant has_played == @has_played(child, period)
 
     if not @plays(child, period) { continue }
-    if has_played and not @plays(child, period - 1) { count += 1 }
+    if has_played and not @plays(child, period - 1) { found.push(period) }
     has_played = true
   }
 
-  count
+  found
 }

@@ -3,6 +3,7 @@ import ./samples { plan_of }
 test "only coming back counts as a reentry" {
   plan = plan_of([[0, 1], [1, 2], [0, 1], [1, 3], [2, 0]])
   expect [0, 1, 2, 3, 4].map(child => plan.reentries(child)) == [2, 0, 1, 0, 0]
+  expect plan.reentry_periods(0) == [2, 4] and plan.reentry_periods(2) == [4]
 }
 
 test "a child's minutes are those of the periods that they play" {

@@ -31,7 +31,8 @@ code=0
 rotation 249 | "$PROGRAM" > card 2> refusal || code=$?
 test "$code" = 1
 test ! -s card
-grep -qx 'subcard: c0 would reenter 250 times, and the limit is 249' refusal
+periods=$(seq -s ', ' 11 20 5000)
+grep -qx "subcard: c0 would reenter 250 times, and the limit is 249 (periods $periods)" refusal
 
 # Nine bench rows, for the children from this place in the rotation on.
 bench() {
