@@ -13,6 +13,7 @@ pub data Game {
   positions: List<Text>,
   lengths: List<Int>,  // In hundredths of a minute.
   lineups: List<List<Text>>,
+  halves: List<Int>,  // Each period's half. It's empty if the game has no Half row.
 }
 
 // Some are nearly alike, some need quotes, and some look like a heading, a keyword or a number.
@@ -40,11 +41,12 @@ const names: List<Text> = [
   "Minutes",
   "GK",
   "Sub",
+  "Half 1",
 ]
 
 const places: List<Text> = [
   "GK", "LB", "CB", "CB2", "RB", "Left wing", "Mid, left", "MID", "#10", "9", "ST", "AND", "Ana",
-  "Outside back", "Sub 1a", "Off-ball 2", "Mid; right",
+  "Outside back", "Sub 1a", "Off-ball 2", "Mid; right", "Left half", "Half 1",
 ]
 
 const bench_labels: List<Text> = [
@@ -80,6 +82,12 @@ pub fn game(edit rng: random.Rng, team_size: TeamSize, period_count: PeriodCount
     lengths.push((1 + rng.below(120)) * [1, 25, 100][rng.below(3)])
   }
 
+  var halves = List<Int>()
+  if rng.below(3) > 0 {
+    halves.push(1)
+    for n in 1..period_count { halves.push(halves[n - 1] + Int(rng.below(3) == 0)) }
+  }
+
   Game {
     title: if rng.below(2) == 0 { none } else { "Otters, away" },
     limit: if rng.below(3) == 0 { none } else { rng.below(4) },
@@ -87,6 +95,7 @@ pub fn game(edit rng: random.Rng, team_size: TeamSize, period_count: PeriodCount
     positions: some_of(edit rng, places, team_size),
     lengths,
     lineups,
+    halves,
   }
 }
 
@@ -136,6 +145,7 @@ pub fn Game.rows_without_players(self, edit rng: random.Rng) -> List<List<Text>>
   if @title is some(title) { others.push([retyped(edit rng, "Game"), title]) }
   if rng.below(4) == 0 { others.push([retyped(edit rng, "Game")]) }
   if rng.below(2) == 0 { others.push(@period_row(edit rng)) }
+  if not @halves.is_empty() { others.push(@half_row(edit rng)) }
   for _ in 0..rng.below(3) { others.push([retyped(edit rng, "")]) }
   for _ in 0..[0, 0, 1, 2, 8][rng.below(5)] { others.push(@bench_row(edit rng)) }
   for row in others { rows.insert(rng.below(rows.size + 1), row) }
@@ -148,6 +158,17 @@ fn Game.period_row(self, edit rng: random.Rng) -> List<Text> {
   for n in 0..rng.below(@lineups.size + 3) {
     child = one_of(edit rng, @squad)
     row.push(one_of(edit rng, ["Q{n + 1}", "", child]))
+  }
+
+  row
+}
+
+// A period that continues a half may have an empty cell.
+fn Game.half_row(self, edit rng: random.Rng) -> List<Text> {
+  var row: List<Text> = [retyped(edit rng, "Half")]
+  for n, half in @halves {
+    is_merged = @halves.get(n - 1) == half and rng.below(2) == 0
+    row.push(if is_merged { retyped(edit rng, "") } else { "{half}" })
   }
 
   row

@@ -57,9 +57,9 @@ test "a command line that can't be read" with scenarios {
   })
 }
 
-// Ana and Ben take turns in goal, and `bench` begins on line 5.
-fn run_turns(limit: Int, bench: Str) -> CommandResult {
-  input = "Reentries,{limit}\nSquad,Ana,Ben\nMinutes,10,10,10\nGK,Ana,Ben,Ana\n{bench}\n"
+// Ana and Ben take turns in goal, and `rows` begin on line 5.
+fn run_turns(limit: Int, rows: Str) -> CommandResult {
+  input = "Reentries,{limit}\nSquad,Ana,Ben\nMinutes,10,10,10\nGK,Ana,Ben,Ana\n{rows}\n"
   run_command("", input)
 }
 
@@ -323,6 +323,13 @@ test "a sheet that's saved with tabs is held to the reentry limit" with scenario
       exit_code: 1,
       stderr: "subcard: Ana would reenter 1 time, and the limit is 0 (period 3)\n",
     }
+  })
+}
+
+test "a wrong Half row is refused, though the plan is also over the limit" with scenarios {
+  with_tool(() => {
+    expect run_turns(0, "Half,1,2,1")
+      == unread("line 5: expected half 2 or 3 for period 3, but found 1")
   })
 }
 

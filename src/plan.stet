@@ -5,18 +5,37 @@ pub type Minutes = Decimal(2)
 
 pub data Period { minutes: Minutes, lineup: Lineup } where minutes > 0
 
+// The periods in `from..until`, which are one half or the whole game.
+pub data Span {
+  half: Size?,  // Its number, counting from 1. It's none for the whole game.
+  from: Size,
+  until: Size,
+} where from < until
+
+// The halves follow one another from the kickoff to the end, so each period is in just one.
+pub fn are_halves(spans: [Span], period_count: Size) -> Bool {
+  every n, span in spans {
+    span.half == n + 1
+      and span.from == (if n == 0 { 0 } else { spans[n - 1].until })
+      and span.until <= period_count
+      and (n + 1 < spans.size or span.until == period_count)
+  }
+}
+
 pub data Plan {
   title: Text?,
   reentry_limit: Size?,  // For each child. It's none if reentries are unlimited.
   squad: List<Text>,
   positions: List<Text>,
   periods: List<Period>,
+  halves: List<Span> = [],  // It's empty if the plan doesn't give them.
 }
   where positions.size > 0
     and periods.size > 0
     and every period in periods {
       period.lineup.size == positions.size and every child in period.lineup { child < squad.size }
     }
+    and are_halves(halves, periods.size)
     // The whole game's length fits in Minutes, so every part of it does.
     and periods.sum(period => i128(period.minutes.units)) <= Int.max_value()
 

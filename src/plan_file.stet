@@ -2,7 +2,7 @@
 import csv
 import unicode
 import ./lineup { Child, has_no_repeats }
-import ./plan { Minutes, Period, Plan }
+import ./plan { Minutes, Period, Plan, Span, are_halves }
 
 pub data Mistake { line: Size?, message: Text }
 
@@ -12,6 +12,7 @@ table Heading | label: Str {
   reentries   | "Reentries"
   squad       | "Squad"
   period      | "Period"
+  half        | "Half"
   minutes     | "Minutes"
 }
 
@@ -117,6 +118,7 @@ pub fn parse(text: Str) -> Plan {
   squad = sheet.row(:squad)
   children = index_squad(squad)
   lengths = read_lengths(sheet.row(:minutes))
+  halves = if sheet.find(:half) is some(row) { read_halves(row, lengths.size) } else { [] }
 
   places = sheet.rows.filter(row => row.is_position())
   if places.is_empty() {
@@ -127,7 +129,7 @@ pub fn parse(text: Str) -> Plan {
   if sheet.find(:players) is some(row) { check_players(row, positions) }
 
   periods = read_periods(places, lengths, children)
-  plan = Plan { title, reentry_limit, squad: squad.values, positions, periods }
+  plan = Plan { title, reentry_limit, squad: squad.values, positions, periods, halves }
   for row in sheet.rows {
     if row.is_bench() { check_bench(row, plan, children) }
   }
@@ -142,8 +144,17 @@ spec fn has_headed_rows(plan: Plan, rows: [Row]) -> Bool {
         if row.has_heading(heading) { has_values(plan, heading, row.values) }
       }
     } else {
-      heading is :players | :period or (heading == :game and plan.title is none)
+      may_lack(plan, heading)
     }
+  }
+}
+
+spec fn may_lack(plan: Plan, heading: Heading) -> Bool {
+  match heading {
+    :game => plan.title is none
+    :players | :period => true
+    :half => plan.halves.is_empty()
+    :reentries | :squad | :minutes => false
   }
 }
 
@@ -159,8 +170,20 @@ spec fn has_values(plan: Plan, heading: Heading, values: [Text]) -> Bool {
       }
     :squad => plan.squad == values
     :period => true  // It only names the columns.
+    :half => values.size <= plan.periods.size and has_halves(plan.halves, values)
     :minutes => plan.periods.size == values.size
       and every n, word in values { read_minutes(word) == plan.periods[n].minutes }
+  }
+}
+
+// Each half begins at a cell with its number, and has no other number over any of its periods.
+spec fn has_halves(halves: [Span], words: [Text]) -> Bool {
+  not halves.is_empty() and every n, half in halves {
+    words.get(half.from) is some(first)
+      and first.to_int() == n + 1
+      and every period, word in words {
+        if half.from <= period < half.until { word.is_empty() or word.to_int() == n + 1 }
+      }
   }
 }
 
@@ -268,7 +291,7 @@ fn next_row(edit reader: csv.Reader) -> Row? {
     row = Row { line: reader.line, label, key: key_of(label), values: cells[1..last + 1] }
     if row.has_heading(:game) and row.values.is_empty() { continue }
 
-    may_have_gaps = row.is_bench() or row.has_heading(:period)
+    may_have_gaps = row.is_bench() or row.has_heading(:period) or row.has_heading(:half)
     for column, cell in cells[..last + 1] {
       if cell.is_empty() and not may_have_gaps { fail row.mistake("column {column + 1} is empty") }
       if cell.chars.any(char => char.is_unsafe_to_print()) {
@@ -367,6 +390,41 @@ fn read_minutes(word: Str) -> Minutes? {
   // Minutes.read allows more places if they're zeros, and would take 1,000 for one minute.
   if fraction.size > Minutes.places { return none }
   Minutes.read("{whole}.{fraction}")
+}
+
+fn read_halves(row: Row, period_count: Size) -> List<Span> {
+  claim if succeeds { row.values.size <= period_count }
+  claim if succeeds {
+    are_halves(result, period_count) and has_halves(result, row.values)
+  }
+
+  starts = read_half_starts(row, period_count)
+  var halves = List<Span>()
+  for n, from in starts {
+    halves.push(Span { half: n + 1, from, until: starts.get(n + 1) else period_count })
+  }
+
+  halves
+}
+
+// Returns the first period of each half.
+fn read_half_starts(row: Row, period_count: Size) -> List<Size> {
+  if row.values.first()?.to_int() != 1 { fail row.mistake("{row.label} has to begin with 1") }
+  if row.values.size > period_count { fail row.mistake("{row.label} goes beyond the last period") }
+
+  var starts = List<Size>()
+  for period, word in row.values {
+    half = starts.size
+    if word.to_int() == half + 1 {
+      starts.push(period)
+    } else if not word.is_empty() and word.to_int() != half {
+      fail row.mistake(
+        "expected half {half} or {half + 1} for period {period + 1}, but found {word}"
+      )
+    }
+  }
+
+  starts
 }
 
 fn read_periods(rows: [Row], lengths: [Minutes], children: Map<Text, Child>) -> List<Period> {

@@ -53,6 +53,9 @@ test "a drawn game is read exactly, however it's typed" (
     positions: plan.positions,
     lengths: plan.periods.map(period => period.minutes.units),
     lineups: plan.periods.map(period => period.lineup.map(child => plan.squad[child])),
+    halves: plan.halves.flat_map(
+      span => List.filled(span.until - span.from, Int(span.half else 0))
+    ),
   }
 }
 
@@ -236,6 +239,8 @@ test "any other label makes a position" {
     "#9",
     "Player",
     "Period 1",
+    "Left half",
+    "Half 1",
   )
   expect parse("{sample}\n{label},Zoë,Ana").positions == ["GK", "ST", label]
 }
@@ -293,6 +298,39 @@ test "a heading over the columns needs its label, and can't come twice" {
 test "a quote that's left open in a Period row doesn't swallow a position" {
   expect mistake_after("GK,Ana,Ben", "Period,\"Q1\nGK,Ana,Ben\"")
     == "5: column 2 has a line break or a control character"
+}
+
+// A game of five periods, in which `rows` begin on line 1.
+fn five_periods(rows: Str) -> Text {
+  "{rows}\nReentries,1\nSquad,Ana\nMinutes,5,5,5,5,5\nGK,Ana,Ana,Ana,Ana,Ana"
+}
+
+test "a Half row may have empty cells and stop short" {
+  row = each("Half,1,1,2,2,2", "HALF,1,,2,,,,,", "half,1,1,2", "Half,01,,+2,,2")
+  expect parse(five_periods(row)).halves
+    == [Span { half: 1, from: 0, until: 2 }, Span { half: 2, from: 2, until: 5 }]
+}
+
+test "a game may have one half, or extra time" {
+  expect parse(five_periods("Half,1")).halves == [Span { half: 1, from: 0, until: 5 }]
+  expect parse(five_periods("Half,1,2,2,3,4")).halves.map(half => half.from) == [0, 1, 3, 4]
+}
+
+test "a Half row begins with 1" {
+  cells = each("", ",,,", ",,1,2", ",0,1", ",2,2", ",1st", ",1.0", ",Ana,Ana,Ana,Ana,Ana")
+  expect mistake_in(five_periods("Half{cells}")) == "1: Half has to begin with 1"
+}
+
+test "a half's number is that of the one before, or one more" {
+  word = each("1", "4", "0", "-2", "2.0", "2nd", "99999999999999999999")
+  expect mistake_in(five_periods("Half,1,2,,{word}"))
+    == "1: expected half 2 or 3 for period 4, but found {word}"
+}
+
+test "a Half row can't go beyond the last period, or come twice" {
+  expect mistake_in(five_periods("Half,1,,2,,,{each("2", "3", ",2")}"))
+    == "1: Half goes beyond the last period"
+  expect mistake_in(five_periods("Half,1\nhalf,1")) == "2: there's already a row for half"
 }
 
 test "a limit has to be a count" {
