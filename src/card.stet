@@ -1,7 +1,7 @@
 // The instructions for a whole game. A Card can only be made here, so every one keeps these rules.
 import ./changes
 import ./lineup { Child, Instruction, replayed }
-import ./plan { Plan }
+import ./plan { Plan, Span }
 import ./shortest { are_direct, is_shortest }
 
 // `breaks[n]` leads from `plan.periods[n]` to the period after it.
@@ -40,13 +40,22 @@ pub type Card { pub readonly plan: Plan, pub readonly breaks: List<List<Instruct
 
   // Nobody walks onto the field more often than their first entry and the limit allow.
   claim if @plan.reentry_limit is some(limit) {
-    every child in 0..@plan.squad.size { entries(@plan, @breaks, child, @breaks.size) <= 1 + limit }
+    every child in 0..@plan.squad.size {
+      entries(@plan, @breaks, child, 0, @breaks.size) <= 1 + limit
+    }
   }
 
-// How often a child goes on, at the kickoff and in the first `count` breaks.
-spec fn entries(plan: Plan, breaks: [List<Instruction>], child: Child, count: Int) -> Int {
-  steps = breaks.get(count - 1) else return Int(plan.periods[0].lineup.has(child))
-  entries(plan, breaks, child, count - 1) + steps.count(step => step.brings_on(child))
+// How often a child goes on in the periods `first..=last`. Being on as they begin counts once.
+spec fn entries(
+  plan: Plan,
+  breaks: [List<Instruction>],
+  child: Child,
+  first: Int,
+  last: Int,
+) -> Int {
+  if last <= first { return Int(plan.plays(child, first)) }
+  steps = breaks.get(last - 1) else return 0
+  entries(plan, breaks, child, first, last - 1) + steps.count(step => step.brings_on(child))
 }
 
 // The field once the first `count` breaks have been followed from the kickoff.
@@ -55,29 +64,33 @@ spec fn Card.field_after(self, count: Int) -> [Child]? {
   replayed(try @field_after(count - 1), steps)
 }
 
-// How long the card has a child on the field in the first `count` periods, in hundredths of a
+// How long the card has a child on the field in the periods `from..until`, in hundredths of a
 // minute.
-spec fn Card.time_on_field(self, child: Child, count: Int) -> Int {
-  period = @plan.periods.get(count - 1) else return 0
-  is_on = @field_after(count - 1) is some(field) and field.has(child)
-  @time_on_field(child, count - 1) + if is_on { period.minutes.units } else { 0 }
+spec fn Card.time_on_field(self, child: Child, from: Int, until: Int) -> Int {
+  if until <= from { return 0 }
+  period = @plan.periods.get(until - 1) else return 0
+  is_on = @field_after(until - 1) is some(field) and field.has(child)
+  @time_on_field(child, from, until - 1) + if is_on { period.minutes.units } else { 0 }
 }
 
-// A child's minutes and reentries are worked out from the plan, and are those that the card gives.
-pub proof fn totals_are_the_cards(card: Card, child: Child) {
-  claim card.plan.minutes(child).units == card.time_on_field(child, card.plan.periods.size)
-  claim card.plan.reentries(child)
-    == max(entries(card.plan, card.breaks, child, card.breaks.size) - 1, 0)
+// A child's minutes and reentries, in the game or in a half, are worked out from the plan, and are
+// those that the card gives.
+pub proof fn totals_are_the_cards(card: Card, child: Child, span: Span) {
+  require card.plan.spans().has(span)
+  claim card.plan.minutes(child, span).units == card.time_on_field(child, span.from, span.until)
+  claim card.plan.reentries(child, span)
+    == max(entries(card.plan, card.breaks, child, span.from, span.until - 1) - 1, 0)
 
-  time_is_as_planned(card, child, card.plan.periods.size)
-  entries_are_as_planned(card.plan, card.breaks, child, card.breaks.size)
+  time_is_as_planned(card, child, span.from, span.until)
+  entries_are_as_planned(card.plan, card.breaks, child, span, span.until - 1)
 }
 
 // The plan has these children reenter more often than its limit allows.
 pub data OverLimit { limit: Size, children: List<Child> }
 
 pub spec fn is_over_limit(plan: Plan, child: Child) -> Bool {
-  plan.reentry_limit is some(limit) and plan.reentries_until(child, plan.periods.size) > limit
+  plan.reentry_limit is some(limit)
+    and plan.reentries_until(child, plan.whole(), plan.periods.size) > limit
 }
 
 pub fn Card.write(plan: Plan) -> Card {
@@ -105,9 +118,10 @@ pub fn Card.write(plan: Plan) -> Card {
   }
 
   prove every child in 0..plan.squad.size {
-    entries(plan, breaks, child, breaks.size) <= 1 + plan.reentries_until(child, plan.periods.size)
+    entries(plan, breaks, child, 0, breaks.size)
+      <= 1 + plan.reentries_until(child, plan.whole(), plan.periods.size)
   } by {
-    entries_are_as_planned(plan, breaks, child, breaks.size)
+    entries_are_as_planned(plan, breaks, child, plan.whole(), breaks.size)
   }
 
   Card { plan, breaks }
@@ -116,31 +130,46 @@ pub fn Card.write(plan: Plan) -> Card {
 fn children_over(plan: Plan, limit: Size) -> List<Child> {
   var children = List<Child>()
   for child in 0..plan.squad.size {
-    if plan.reentries(child) > limit { children.push(child) }
+    if plan.reentries(child, plan.whole()) > limit { children.push(child) }
   }
 
   children
 }
 
 // If each break brings on just those who sat out, every entry but the first is a planned reentry.
-proof fn entries_are_as_planned(plan: Plan, breaks: [List<Instruction>], child: Child, count: Int) {
-  require 0 <= count <= breaks.size < plan.periods.size
+proof fn entries_are_as_planned(
+  plan: Plan,
+  breaks: [List<Instruction>],
+  child: Child,
+  span: Span,
+  last: Int,
+) {
+  require span.from <= last < span.until <= plan.periods.size, last <= breaks.size
   require every n, steps in breaks {
     steps.count(step => step.brings_on(child))
       == Int(plan.plays(child, n + 1) and not plan.plays(child, n))
   }
 
-  claim entries(plan, breaks, child, count)
-    == Int(plan.has_played(child, count + 1)) + plan.reentries_until(child, count + 1)
+  claim entries(plan, breaks, child, span.from, last)
+    == Int(plan.has_played(child, span, last + 1)) + plan.reentries_until(child, span, last + 1)
 
-  if count > 0 { entries_are_as_planned(plan, breaks, child, count - 1) }
+  if last > span.from { entries_are_as_planned(plan, breaks, child, span, last - 1) }
 }
 
-proof fn time_is_as_planned(card: Card, child: Child, count: Int) {
-  require 1 <= count <= card.plan.periods.size
-  claim card.field_after(count - 1) == card.plan.periods[count - 1].lineup
-  claim card.time_on_field(child, count)
-    == card.plan.periods[..count].sum(period => period.time_for(child))
+proof fn field_is_as_planned(card: Card, period: Int) {
+  require 0 <= period < card.plan.periods.size
+  claim card.field_after(period) == card.plan.periods[period].lineup
 
-  if count > 1 { time_is_as_planned(card, child, count - 1) }
+  if period > 0 { field_is_as_planned(card, period - 1) }
+}
+
+proof fn time_is_as_planned(card: Card, child: Child, from: Int, until: Int) {
+  require 0 <= from <= until <= card.plan.periods.size
+  claim card.time_on_field(child, from, until)
+    == card.plan.periods[from..until].sum(period => period.time_for(child))
+
+  if until > from {
+    field_is_as_planned(card, until - 1)
+    time_is_as_planned(card, child, from, until - 1)
+  }
 }

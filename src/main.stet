@@ -51,7 +51,7 @@ fn refusal(plan: Plan, over: OverLimit) -> Failure {
   }
 
   lines = over.children.map(child => {
-    periods = plan.reentry_periods(child)
+    periods = plan.reentry_periods(child, plan.whole())
     times = periods.size.with_noun("time", "times")
     "{plan.squad[child]} would reenter {times}, and the limit is {over.limit} ({listed(periods)})"
   })

@@ -2,10 +2,16 @@
 import csv
 import ./drawn { Game }
 
+// 0 stands for the whole game, and any other number for that half.
+fn parts(game: Game) -> List<Int> { [0] + Set.of(game.halves).keys() }
+
+fn is_in(game: Game, part: Int, n: Int) -> Bool { part == 0 or game.halves[n] == part }
+
 // The number of the period in which each spell on the field begins, but for the first spell.
-fn reentries(game: Game, name: Str) -> List<Int> {
+fn reentries(game: Game, part: Int, name: Str) -> List<Int> {
   var spells = List<Int>(), was_on = false
   for n, lineup in game.lineups {
+    if not is_in(game, part, n) { continue }
     if lineup.has(name) and not was_on { spells.push(n + 1) }
     was_on = lineup.has(name)
   }
@@ -17,7 +23,7 @@ pub fn refusals(game: Game) -> Text {
   limit = game.limit else return ""
   var text = ""
   for name in game.squad {
-    periods = reentries(game, name).map(number => "{number}")
+    periods = reentries(game, 0, name).map(number => "{number}")
     if periods.size <= limit { continue }
 
     plural = if periods.size == 1 { "" } else { "s" }
@@ -28,15 +34,16 @@ pub fn refusals(game: Game) -> Text {
   text
 }
 
-fn totals(game: Game) -> List<Text> {
-  var rows: List<Text> = ["Child Minutes Reentries"]
+fn totals(game: Game, part: Int) -> List<Text> {
+  corner = if part == 0 { "Child" } else { "Half {part}" }
+  var rows: List<Text> = ["{corner} Minutes Reentries"]
   for name in game.squad {
     var played = 0
     for n, lineup in game.lineups {
-      if lineup.has(name) { played += game.lengths[n] }
+      if is_in(game, part, n) and lineup.has(name) { played += game.lengths[n] }
     }
 
-    rows.push("{name} {drawn.minutes(played)} {reentries(game, name).size}")
+    rows.push("{name} {drawn.minutes(played)} {reentries(game, part, name).size}")
   }
 
   rows
@@ -112,9 +119,11 @@ pub fn expect_card(game: Game, card: Str) {
   if game.title is some(title) { expect blocks.remove(0) == ["GAME {drawn.quoted(title)}"] }
 
   count = game.lineups.size
-  expect blocks.size == count + 2 and blocks[count] == ["END"]
+  expect blocks.size == count + 1 + parts(game).size and blocks[count] == ["END"]
   for n in 0..count { expect blocks[n][0] == heading(game, n) }
   expect blocks[0][1..].map(words_of) == kickoff(game)
   for n in 1..count { follow_break(game, n, blocks[n][1..]) }
-  expect blocks[count + 1].map(line => line.words().list().join(" ")) == totals(game)
+  for part in parts(game) {
+    expect blocks[count + 1 + part].map(line => line.words().list().join(" ")) == totals(game, part)
+  }
 }

@@ -39,6 +39,11 @@ pub data Plan {
     // The whole game's length fits in Minutes, so every part of it does.
     and periods.sum(period => i128(period.minutes.units)) <= Int.max_value()
 
+pub fn Plan.whole(self) -> Span { Span { half: none, from: 0, until: @periods.size } }
+
+// In the order in which their tables are printed.
+pub fn Plan.spans(self) -> List<Span> { [@whole()] + @halves }
+
 pub fn Plan.plays(self, child: Child, period: Int) -> Bool {
   claim result == (0 <= period < @periods.size and @periods[period].lineup.has(child))
 
@@ -50,49 +55,50 @@ pub spec fn Period.time_for(self, child: Child) -> Int {
   if @lineup.has(child) { @minutes.units } else { 0 }
 }
 
-pub fn Plan.minutes(self, child: Child) -> Minutes {
+pub fn Plan.minutes(self, child: Child, span: Span) -> Minutes {
+  require span.until <= @periods.size
   claim never panics
-  claim result.units == @periods.sum(period => period.time_for(child))
+  claim result.units == @periods[span.from..span.until].sum(period => period.time_for(child))
 
   var total: Minutes = 0
-  for period in @periods {
+  for period in @periods[span.from..span.until] {
     if period.lineup.has(child) { total += period.minutes }
   }
 
   total
 }
 
-// A reentry is coming on after sitting out, having played earlier in the game.
-pub spec fn Plan.reenters(self, child: Child, period: Int) -> Bool {
-  0 < period < @periods.size
+// A reentry is coming on after sitting out, having played earlier in the same span.
+pub spec fn Plan.reenters(self, child: Child, span: Span, period: Int) -> Bool {
+  span.from < period < span.until
     and @plays(child, period)
     and not @plays(child, period - 1)
-    and @has_played(child, period)
+    and @has_played(child, span, period)
 }
 
-pub spec fn Plan.has_played(self, child: Child, until: Int) -> Bool {
-  any earlier, period in @periods { earlier < until and period.lineup.has(child) }
+pub spec fn Plan.has_played(self, child: Child, span: Span, until: Int) -> Bool {
+  any earlier, period in @periods { span.from <= earlier < until and period.lineup.has(child) }
 }
 
-pub spec fn Plan.reentries_until(self, child: Child, until: Int) -> Int {
-  if until <= 0 { return 0 }
-  @reentries_until(child, until - 1) + Int(@reenters(child, until - 1))
+pub spec fn Plan.reentries_until(self, child: Child, span: Span, until: Int) -> Int {
+  if until <= span.from { return 0 }
+  @reentries_until(child, span, until - 1) + Int(@reenters(child, span, until - 1))
 }
 
-pub fn Plan.reentries(self, child: Child) -> Int {
-  claim result == @reentries_until(child, @periods.size)
+pub fn Plan.reentries(self, child: Child, span: Span) -> Int {
+  claim result == @reentries_until(child, span, span.until)
 
-  @reentry_periods(child).size
+  @reentry_periods(child, span).size
 }
 
-pub fn Plan.reentry_periods(self, child: Child) -> List<Size> {
-  claim result.size == @reentries_until(child, @periods.size)
-  claim every period: Size { result.has(period) == @reenters(child, period) }
+pub fn Plan.reentry_periods(self, child: Child, span: Span) -> List<Size> {
+  claim result.size == @reentries_until(child, span, span.until)
+  claim every period: Size { result.has(period) == @reenters(child, span, period) }
 
   var found = List<Size>(), has_played = false
-  for period in 0..@periods.size {
-    invariant found.size == @reentries_until(child, period)
-    invariant has_played == @has_played(child, period)
+  for period in span.from..span.until {
+    invariant found.size == @reentries_until(child, span, period)
+    invariant has_played == @has_played(child, span, period)
 
     if not @plays(child, period) { continue }
     if has_played and not @plays(child, period - 1) { found.push(period) }

@@ -1,9 +1,9 @@
-import ./samples { plan_of }
+import ./samples { in_halves, plan_of }
 
 test "only coming back counts as a reentry" {
   plan = plan_of([[0, 1], [1, 2], [0, 1], [1, 3], [2, 0]])
-  expect [0, 1, 2, 3, 4].map(child => plan.reentries(child)) == [2, 0, 1, 0, 0]
-  expect plan.reentry_periods(0) == [2, 4] and plan.reentry_periods(2) == [4]
+  expect [0, 1, 2, 3, 4].map(child => plan.reentries(child, plan.whole())) == [2, 0, 1, 0, 0]
+  expect [0, 2].map(child => plan.reentry_periods(child, plan.whole())) == [[2, 4], [4]]
 }
 
 test "a child's minutes are those of the periods that they play" {
@@ -16,5 +16,12 @@ test "a child's minutes are those of the periods that they play" {
     ],
   }
 
-  expect plan.minutes(0) == 12.75 and plan.minutes(1) == 7 and plan.minutes(2) == 0
+  expect [0, 1, 2].map(child => plan.minutes(child, plan.whole())) == [12.75, 7, 0]
+}
+
+test "a child's first spell in a half is free, whenever it begins" {
+  plan = in_halves(plan_of([[0], [1], [0], [1], [0], [1]]), second: 3)
+  expect plan.spans().map(span => plan.reentry_periods(0, span)) == [[2, 4], [2], []]
+  expect plan.spans().map(span => plan.reentry_periods(1, span)) == [[3, 5], [], [5]]
+  expect plan.spans().map(span => plan.minutes(0, span)) == [30, 20, 10]
 }

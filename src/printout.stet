@@ -3,7 +3,7 @@ import unicode
 import ./card { Card }
 import ./cues
 import ./lineup { Instruction }
-import ./plan { Minutes, Plan }
+import ./plan { Minutes, Plan, Span }
 
 pub fn of(card: Card) -> Text {
   claim never panics
@@ -20,7 +20,9 @@ pub fn of(card: Card) -> Text {
     clock += period.minutes
   }
 
-  text + "END\n\n" + minutes_table(plan)
+  text.add("END\n")
+  for span in plan.spans() { text.add("\n" + minutes_table(plan, span)) }
+  text
 }
 
 fn kickoff(plan: Plan) -> Text {
@@ -63,10 +65,11 @@ fn instruction(plan: Plan, step: Instruction) -> Text {
   }
 }
 
-fn minutes_table(plan: Plan) -> Text {
-  var rows: List<List<Text>> = [["Child", "Minutes", "Reentries"]]
+fn minutes_table(plan: Plan, span: Span) -> Text {
+  heading = if span.half is some(half) { "Half {half}" } else { "Child" }
+  var rows: List<List<Text>> = [[heading, "Minutes", "Reentries"]]
   for child, name in plan.squad {
-    rows.push([name, number(plan.minutes(child)), "{plan.reentries(child)}"])
+    rows.push([name, number(plan.minutes(child, span)), "{plan.reentries(child, span)}"])
   }
 
   unicode.format_table(rows, [:left, :right, :right])

@@ -1,4 +1,4 @@
-import ./samples { plan_of }
+import ./samples { in_halves, plan_of }
 
 test "a card with a chain, a cycle and a quiet break" {
   plan = Plan { ..plan_of([[0, 1, 2, 3], [4, 0, 3, 2], [4, 0, 3, 2]]), title: "Away game" }
@@ -29,6 +29,24 @@ test "a card with a chain, a cycle and a quiet break" {
     Dee         30          0
     Eli         20          0
     Flo          0          0
+
+    """
+}
+
+test "each half has a table, with its own widths" {
+  plan = Plan { ..in_halves(plan_of([[0], [1], [0], [0]]), second: 3), squad: ["Ana", "Ben"] }
+  expect of(Card.write(plan)).cut_text("END\n\n").1 == """
+    Child  Minutes  Reentries
+    Ana         30          1
+    Ben         10          0
+
+    Half 1  Minutes  Reentries
+    Ana          20          1
+    Ben          10          0
+
+    Half 2  Minutes  Reentries
+    Ana          10          0
+    Ben           0          0
 
     """
 }

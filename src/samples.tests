@@ -1,6 +1,6 @@
 // Plans for the other tests.
 import ./lineup { Child }
-import ./plan { Period, Plan }
+import ./plan { Period, Plan, Span }
 
 // A game of ten-minute periods for Ana (0), Ben, Cy, Dee, Eli and Flo (5), with up to four
 // positions.
@@ -11,6 +11,17 @@ pub fn plan_of(lineups: [List<Child>], reentry_limit: Size? = none) -> Plan {
     squad: ["Ana", "Ben", "Cy", "Dee", "Eli", "Flo"],
     positions: positions[..lineups[0].size],
     periods: lineups.map(lineup => Period { minutes: 10, lineup }),
+  }
+}
+
+// The same game in two halves, of which the second begins with this period.
+pub fn in_halves(plan: Plan, second: Size) -> Plan {
+  Plan {
+    ..plan,
+    halves: [
+      Span { half: 1, from: 0, until: second },
+      Span { half: 2, from: second, until: plan.periods.size },
+    ],
   }
 }
 

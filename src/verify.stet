@@ -1,7 +1,7 @@
 // Has the league's old reader replay a printout, and compares what it saw with the plan.
-// That reader stops at END, so the table of minutes below it is read back here.
+// That reader stops at END, so the tables of minutes below it are read back here.
 import ./league { Game, League, NamedPeriod, Tally }
-import ./plan { Minutes, Plan }
+import ./plan { Minutes, Plan, Span }
 
 pub type Disagreement = unreadable(Text) | periods | tallies | totals
 
@@ -10,40 +10,80 @@ pub fn Disagreement.message(self) -> Text {
     :unreadable(reason) => "the league's reader refused the card: {reason}"
     :periods => "the league's reader didn't find the planned periods and lineups"
     :tallies => "the league's reader counted other minutes or reentries"
-    :totals => "the table of minutes doesn't show what the league's reader counted"
+    :totals => "a table of minutes doesn't show what the league's reader counted"
   }
 }
 
 pub fn check(plan: Plan, printout: Str) {
   claim if succeeds {
-    any League.replay(card) returned game {
-      card == printout and game == planned_game(plan) and printed_totals(printout) == game.tallies
-    }
+    any League.replay(card) returned game { card == printout and agrees(plan, printout, game) }
   }
 
   // It fails only if the reader has refused this card, or disagrees.
   claim before League.replay(card) { card == printout }
   claim if fails {
     League.replay failed _
-      or any League.replay(_) returned game {
-        game != planned_game(plan) or printed_totals(printout) != game.tallies
-      }
+      or any League.replay(_) returned game { not agrees(plan, printout, game) }
   }
 
   replayed = League.replay(printout) catch e { fail Disagreement.unreadable(e.message) }
   planned = planned_game(plan)
   if replayed.periods != planned.periods { fail Disagreement.periods }
   if replayed.tallies != planned.tallies { fail Disagreement.tallies }
-  if printed_totals(printout) != replayed.tallies { fail Disagreement.totals }
+  if not shows_totals(printout, replayed, plan.halves) { fail Disagreement.totals }
 }
 
-// Returns none unless all that follows the card is a table with one row for each name.
-fn printed_totals(printout: Str) -> Map<Text, Tally>? {
+spec fn agrees(plan: Plan, printout: Str, game: Game) -> Bool {
+  game == planned_game(plan) and shows_totals(printout, game, plan.halves)
+}
+
+// All that follows the card is a table for the game, and then one for each half.
+fn shows_totals(printout: Str, game: Game, halves: [Span]) -> Bool {
   claim never panics
 
-  (_, below) = printout.cut_text("\nEND\n\n")
-  lines = (try below).lines()
-  if (try lines.first()).words().list() != ["Child", "Minutes", "Reentries"] { return none }
+  (_, some(below)) = printout.cut_text("\nEND\n\n") else return false
+  tables = below.split_text("\n\n")
+  if tables.size != 1 + halves.size or printed_totals(tables[0], "Child") != game.tallies {
+    return false
+  }
+
+  for n, half in halves {
+    counted = tallies_in(game, half) else return false
+    if printed_totals(tables[n + 1], "Half {n + 1}") != counted { return false }
+  }
+
+  true
+}
+
+// The reader only counts over a whole game, so a half is counted from the lineups that it found.
+// Returns none if the reader's game has no such periods, or they're too long to add up.
+fn tallies_in(game: Game, half: Span) -> Map<Text, Tally>? {
+  claim never panics
+
+  if half.until > game.periods.size { return none }
+  var tallies = Map<Text, Tally>()
+  for name, _ in game.tallies {
+    var minutes: Minutes = 0, spells = 0, was_on = false
+    for period in game.periods[half.from..half.until] {
+      is_on = period.lineup.any((_, holder) => holder == name)
+      if is_on { minutes = try minutes.checked_add(period.minutes) }
+      if is_on and not was_on { spells += 1 }
+      was_on = is_on
+    }
+
+    tallies[name] = Tally { minutes, reentries: max(spells - 1, 0) }
+  }
+
+  tallies
+}
+
+// Returns none unless the text is a table with this heading, and one row for each name.
+fn printed_totals(text: Str, heading: Str) -> Map<Text, Tally>? {
+  claim never panics
+
+  lines = text.lines()
+  columns = try (try lines.first()).strip_prefix("{heading} ")
+  if columns.words().list() != ["Minutes", "Reentries"] { return none }
 
   var totals = Map<Text, Tally>()
   for line in lines[1..] {
@@ -72,7 +112,10 @@ fn planned_game(plan: Plan) -> Game {
   }
 
   for child, name in plan.squad {
-    game.tallies[name] = Tally { minutes: plan.minutes(child), reentries: plan.reentries(child) }
+    game.tallies[name] = Tally {
+      minutes: plan.minutes(child, plan.whole()),
+      reentries: plan.reentries(child, plan.whole()),
+    }
   }
 
   game

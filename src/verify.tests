@@ -2,7 +2,7 @@
 import ./card { Card }
 import ./plan_file
 import ./printout
-import ./samples { plan_of }
+import ./samples { in_halves, plan_of }
 
 const sample: Plan = plan_of([[0, 1], [2, 0]])
 
@@ -48,11 +48,43 @@ test "a wrong figure or name in the table of minutes is caught" {
   expect check_altered(from, to) fails :totals
 }
 
+const halved: Plan = in_halves(plan_of([[0, 1], [2, 1], [0, 1], [1, 2]]), second: 3)
+
+fn check_halves_altered(from: Str, to: Str) {
+  check(halved, printout.of(Card.write(halved)).replace(from, to))
+}
+
+test "a true card with halves passes" { check(halved, printout.of(Card.write(halved))) }
+
+test "a wrong figure, name or heading in a half's table is caught" {
+  (from, to) = each(
+    ("Ana          20          1", "Ana          30          1"),
+    ("Ana          20          1", "Ana          20          0"),
+    ("Cy           10          0", "Cy           10          1"),
+    ("Ana           0          0\n", ""),
+    ("Ben          30", "Benny        30"),
+    ("Half 2  ", "Half 1  "),
+    ("Half 2  ", "Half 21 "),
+    ("Half 1  ", "Child   "),
+    ("\n\nHalf 2", "\nHalf 2"),
+  )
+
+  expect check_halves_altered(from, to) fails :totals
+}
+
+test "a half's table that's missing, or one too many, is caught" {
+  text = printout.of(Card.write(halved))
+  (without_last, last) = text.cut_text("\nHalf 2  ")
+  expect check(halved, without_last) fails :totals
+  expect check(halved, "{text}\nHalf 3  {last else ""}") fails :totals
+}
+
 test "any name that a plan accepts reaches the reader intact" (text: Text, char: Char) {
   name =
     each(text, "a{char}b", `"`, `a "b" #c`, "a  b", "END", "WITH", "a\u{a0}b", "a\u{61c}b", "李 明")
   cell = `"` + name.replace(`"`, `""`) + `"`
   source = "Game,{cell}\nReentries,1\nSquad,{cell},Ben,Cy\nMinutes,1,2,3\n"
+    + each("", "Half,1,2,3\n")
     + "{cell},Cy,Ben,Cy\nST,Ben,{cell},Ben"
   plan = plan_file.parse(source) catch _ { return }
   check(plan, printout.of(Card.write(plan)))
