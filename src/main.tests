@@ -326,6 +326,51 @@ test "a sheet that's saved with tabs is held to the reentry limit" with scenario
   })
 }
 
+test "each later half ends its first period with the lineup, even if nobody sits out"
+    with scenarios {
+  input = """
+    Reentries,0
+    Squad,Ana,Ben
+    Minutes,20,20,5
+    GK,Ana,Ana,Ben
+    Half 1,Ben,Ben,Ana
+    Half,1,2,3
+    """
+  stdout = """
+    PERIOD 1 FROM 0 TO 20
+      START Ana AT GK
+      START Ben AT "Half 1"
+
+    PERIOD 2 FROM 20 TO 40
+      # No changes
+      # Half 2 lineup: Ana at GK, Ben at Half 1
+
+    PERIOD 3 FROM 40 TO 45
+      SWAP GK AND "Half 1"  # Ben to GK, Ana to Half 1
+      # Half 3 lineup: Ben at GK, Ana at Half 1
+
+    END
+
+    Child  Minutes  Reentries
+    Ana         45          0
+    Ben         45          0
+
+    Half 1  Minutes  Reentries
+    Ana          20          0
+    Ben          20          0
+
+    Half 2  Minutes  Reentries
+    Ana          20          0
+    Ben          20          0
+
+    Half 3  Minutes  Reentries
+    Ana           5          0
+    Ben           5          0
+
+    """
+  with_tool(() => { expect run_command("", input) == CommandResult { stdout } })
+}
+
 test "a wrong Half row is refused, though the plan is also over the limit" with scenarios {
   with_tool(() => {
     expect run_turns(0, "Half,1,2,1")

@@ -112,6 +112,20 @@ fn follow_break(game: Game, n: Int, lines: [Str]) {
   expect field == planned
 }
 
+fn half_time(game: Game, n: Int) -> List<Text> {
+  if game.halves.is_empty() or game.halves[n] == game.halves[n - 1] { return [] }
+
+  lineup = game.lineups[n]
+  places = lineup.map(name => "{name} at {game.positions[index_of(lineup, name)]}")
+  bench = game.squad.filter(name => not lineup.has(name))
+  var lines: List<Text> = ["  # Half {game.halves[n]} lineup: {places.join(", ")}"]
+  if not bench.is_empty() {
+    lines.push("  # Half {game.halves[n]} bench: {bench.join(", ")}")
+  }
+
+  lines
+}
+
 fn index_of(names: [Text], name: Str) -> Size { names.find(name) else panic("{name} isn't there") }
 
 pub fn expect_card(game: Game, card: Str) {
@@ -122,7 +136,13 @@ pub fn expect_card(game: Game, card: Str) {
   expect blocks.size == count + 1 + parts(game).size and blocks[count] == ["END"]
   for n in 0..count { expect blocks[n][0] == heading(game, n) }
   expect blocks[0][1..].map(words_of) == kickoff(game)
-  for n in 1..count { follow_break(game, n, blocks[n][1..]) }
+  for n in 1..count {
+    remarks = half_time(game, n)
+    end = blocks[n].size - remarks.size
+    follow_break(game, n, blocks[n][1..end])
+    expect blocks[n][end..].join("\n") == remarks.join("\n")
+  }
+
   for part in parts(game) {
     expect blocks[count + 1 + part].map(line => line.words().list().join(" ")) == totals(game, part)
   }

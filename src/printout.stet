@@ -9,13 +9,18 @@ pub fn of(card: Card) -> Text {
   claim never panics
 
   plan = card.plan
-  var text = "", clock: Minutes = 0
+  var text = "", clock: Minutes = 0, half = 1
   if plan.title is some(title) { text.add("GAME {word(title)}\n\n") }
   for n, period in plan.periods {
     invariant clock.units == plan.periods[..n].sum(done => done.minutes.units)
 
     text.add("PERIOD {n + 1} FROM {number(clock)} TO {number(clock + period.minutes)}\n")
     text.add(if n == 0 { kickoff(plan) } else { break_before(card, n) })
+    if plan.halves.get(half) is some(next) and next.from == n {
+      half += 1
+      text.add(half_time(plan, half, n))
+    }
+
     text.add("\n")
     clock += period.minutes
   }
@@ -31,13 +36,31 @@ fn kickoff(plan: Plan) -> Text {
     text.add("  START {word(plan.squad[child])} AT {word(plan.positions[position])}\n")
   }
 
-  var bench = List<Text>()
-  for child, name in plan.squad {
-    if not plan.plays(child, 0) { bench.push(word(name)) }
-  }
-
+  bench = bench_in(plan, 0).map(name => word(name))
   if not bench.is_empty() { text.add("  BENCH {bench.join(" ")}\n") }
   text
+}
+
+// The coach sends out the whole team, so these remarks list everyone.
+fn half_time(plan: Plan, half: Int, period: Size) -> Text {
+  var places = List<Text>()
+  for position, child in plan.periods[period].lineup {
+    places.push("{plan.squad[child]} at {plan.positions[position]}")
+  }
+
+  var text = "  # Half {half} lineup: {places.join(", ")}\n"
+  bench = bench_in(plan, period)
+  if not bench.is_empty() { text.add("  # Half {half} bench: {bench.join(", ")}\n") }
+  text
+}
+
+fn bench_in(plan: Plan, period: Size) -> List<Text> {
+  var bench = List<Text>()
+  for child, name in plan.squad {
+    if not plan.plays(child, period) { bench.push(name) }
+  }
+
+  bench
 }
 
 // Each instruction has a remark for the coach to call out, which says who it puts in place.

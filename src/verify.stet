@@ -1,9 +1,10 @@
 // Has the league's old reader replay a printout, and compares what it saw with the plan.
-// That reader stops at END, so the tables of minutes below it are read back here.
+// That reader skips remarks and stops at END, so the lineups at half time and the tables of minutes
+// are read back here.
 import ./league { Game, League, NamedPeriod, Tally }
 import ./plan { Minutes, Plan, Span }
 
-pub type Disagreement = unreadable(Text) | periods | tallies | totals
+pub type Disagreement = unreadable(Text) | periods | tallies | totals | half_time
 
 pub fn Disagreement.message(self) -> Text {
   match self {
@@ -11,6 +12,7 @@ pub fn Disagreement.message(self) -> Text {
     :periods => "the league's reader didn't find the planned periods and lineups"
     :tallies => "the league's reader counted other minutes or reentries"
     :totals => "a table of minutes doesn't show what the league's reader counted"
+    :half_time => "a half's lineup or bench isn't the one that the league's reader found"
   }
 }
 
@@ -31,11 +33,53 @@ pub fn check(plan: Plan, printout: Str) {
   if replayed.periods != planned.periods { fail Disagreement.periods }
   if replayed.tallies != planned.tallies { fail Disagreement.tallies }
   if not shows_totals(printout, replayed, plan.halves) { fail Disagreement.totals }
+  if printed_half_times(printout) != half_times(plan, replayed) { fail Disagreement.half_time }
 }
 
 spec fn agrees(plan: Plan, printout: Str, game: Game) -> Bool {
-  game == planned_game(plan) and shows_totals(printout, game, plan.halves)
+  game == planned_game(plan)
+    and shows_totals(printout, game, plan.halves)
+    and printed_half_times(printout) == half_times(plan, game)
 }
+
+// A line about a half, and the number of the period that it's under.
+data Remark { period: Int, line: Text }
+
+fn printed_half_times(printout: Str) -> List<Remark> {
+  claim never panics
+
+  var remarks = List<Remark>(), period = 0
+  for line in printout.split('\n') {
+    if line.starts_with("PERIOD ") { period += 1 }
+    if line.starts_with("  # Half ") { remarks.push(Remark { period, line }) }
+  }
+
+  remarks
+}
+
+// A name may hold ", " or " at ", so these lines can't be taken apart. They're written again from
+// what the reader found, with the bench in the squad's order.
+fn half_times(plan: Plan, game: Game) -> List<Remark>? {
+  claim never panics
+
+  var remarks = List<Remark>()
+  for n, half in plan.halves {
+    if n == 0 { continue }
+
+    lineup = (try game.periods.get(half.from)).lineup
+    places = lineup.map((position, name) => "{name} at {position}")
+    bench = plan.squad.filter(name => not is_on(lineup, name))
+    period = half.from + 1
+    remarks.push(Remark { period, line: "  # Half {n + 1} lineup: {places.join(", ")}" })
+    if not bench.is_empty() {
+      remarks.push(Remark { period, line: "  # Half {n + 1} bench: {bench.join(", ")}" })
+    }
+  }
+
+  remarks
+}
+
+fn is_on(lineup: Map<Text, Text>, name: Str) -> Bool { lineup.any((_, holder) => holder == name) }
 
 // All that follows the card is a table for the game, and then one for each half.
 fn shows_totals(printout: Str, game: Game, halves: [Span]) -> Bool {
@@ -65,10 +109,10 @@ fn tallies_in(game: Game, half: Span) -> Map<Text, Tally>? {
   for name, _ in game.tallies {
     var minutes: Minutes = 0, spells = 0, was_on = false
     for period in game.periods[half.from..half.until] {
-      is_on = period.lineup.any((_, holder) => holder == name)
-      if is_on { minutes = try minutes.checked_add(period.minutes) }
-      if is_on and not was_on { spells += 1 }
-      was_on = is_on
+      plays = is_on(period.lineup, name)
+      if plays { minutes = try minutes.checked_add(period.minutes) }
+      if plays and not was_on { spells += 1 }
+      was_on = plays
     }
 
     tallies[name] = Tally { minutes, reentries: max(spells - 1, 0) }

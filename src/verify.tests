@@ -79,6 +79,24 @@ test "a half's table that's missing, or one too many, is caught" {
   expect check(halved, "{text}\nHalf 3  {last else ""}") fails :totals
 }
 
+test "a wrong, missing or misplaced lineup or bench at half time is caught" {
+  lineup = "  # Half 2 lineup: Ben at GK, Cy at LB\n"
+  (from, to) = each(
+    ("Ben at GK, Cy at LB", "Cy at GK, Ben at LB"),
+    ("Ben at GK, Cy at LB", "Ben at GK"),
+    ("bench: Ana, Dee", "bench: Dee"),
+    ("bench: Ana, Dee", "bench: Ana, Cy, Dee"),
+    ("Half 2 lineup", "Half 3 lineup"),
+    (lineup, ""),
+    (lineup, lineup + lineup),
+  )
+
+  expect check_halves_altered(from, to) fails :half_time
+
+  without = printout.of(Card.write(halved)).replace(lineup, "")
+  expect check(halved, without.replace("\nPERIOD 4", lineup + "\nPERIOD 4")) fails :half_time
+}
+
 test "any name that a plan accepts reaches the reader intact" (text: Text, char: Char) {
   name =
     each(text, "a{char}b", `"`, `a "b" #c`, "a  b", "END", "WITH", "a\u{a0}b", "a\u{61c}b", "李 明")
