@@ -38,10 +38,13 @@ pub type Card { pub readonly plan: Plan, pub readonly breaks: List<List<Instruct
     }
   }
 
-  // Nobody walks onto the field more often than their first entry and the limit allow.
-  claim if @plan.reentry_limit is some(limit) {
-    every child in 0..@plan.squad.size {
-      entries(@plan, @breaks, child, 0, @breaks.size) <= 1 + limit
+  // Nobody walks onto the field more often than their first entry and the limit allow, over the
+  // game or in any half.
+  claim every span in @plan.spans() {
+    if span.reentry_limit is some(limit) {
+      every child in 0..@plan.squad.size {
+        entries(@plan, @breaks, child, span.from, span.until - 1) <= 1 + limit
+      }
     }
   }
 
@@ -85,55 +88,79 @@ pub proof fn totals_are_the_cards(card: Card, child: Child, span: Span) {
   entries_are_as_planned(card.plan, card.breaks, child, span, span.until - 1)
 }
 
-// The plan has these children reenter more often than its limit allows.
-pub data OverLimit { limit: Size, children: List<Child> }
+// The plan has a child reenter more often in this span than its limit allows.
+pub data Breach { child: Child, span: Span, limit: Size }
 
-pub spec fn is_over_limit(plan: Plan, child: Child) -> Bool {
-  plan.reentry_limit is some(limit)
-    and plan.reentries_until(child, plan.whole(), plan.periods.size) > limit
+pub data OverLimit { breaches: List<Breach> }
+
+pub spec fn is_over_limit(plan: Plan, child: Child, span: Span) -> Bool {
+  span.reentry_limit is some(limit) and plan.reentries_until(child, span, span.until) > limit
+}
+
+pub spec fn breaks_limit(plan: Plan) -> Bool {
+  any child in 0..plan.squad.size {
+    any span in plan.spans() { is_over_limit(plan, child, span) }
+  }
+}
+
+// There's a breach for each child and each limit that they break, and no other.
+pub spec fn are_breaches(breaches: [Breach], plan: Plan) -> Bool {
+  misses_none = every child in 0..plan.squad.size {
+    every span in plan.spans() {
+      not is_over_limit(plan, child, span)
+        or breaches.any(breach => breach.child == child and breach.span == span)
+    }
+  }
+
+  misses_none and every breach in breaches {
+    breach.child < plan.squad.size
+      and plan.spans().has(breach.span)
+      and breach.span.reentry_limit == breach.limit
+      and is_over_limit(plan, breach.child, breach.span)
+  }
 }
 
 pub fn Card.write(plan: Plan) -> Card {
   claim never panics
   claim if succeeds { result.plan == plan }
-  claim succeeds == every child in 0..plan.squad.size { not is_over_limit(plan, child) }
-  claim if fails OverLimit { children, .. } {
-    every child: Child {
-      children.has(child) == (child < plan.squad.size and is_over_limit(plan, child))
-    }
+  claim succeeds == not breaks_limit(plan)
+  claim if fails OverLimit { breaches } {
+    are_breaches(breaches, plan)
+      and breaches.all_distinct(breach => (breach.child, breach.span.half))
   }
 
-  claim if fails OverLimit { limit, children } {
-    plan.reentry_limit == limit and children.all_distinct(child => child)
-  }
-
-  if plan.reentry_limit is some(limit) {
-    children = children_over(plan, limit)
-    if not children.is_empty() { fail OverLimit { limit, children } }
-  }
+  breaches = find_breaches(plan)
+  if not breaches.is_empty() { fail OverLimit { breaches } }
 
   var breaks = List<List<Instruction>>()
   for n in 1..plan.periods.size {
     breaks.push(changes.between(plan.periods[n - 1].lineup, plan.periods[n].lineup))
   }
 
-  prove every child in 0..plan.squad.size {
-    entries(plan, breaks, child, 0, breaks.size)
-      <= 1 + plan.reentries_until(child, plan.whole(), plan.periods.size)
+  prove every span in plan.spans() {
+    every child in 0..plan.squad.size {
+      entries(plan, breaks, child, span.from, span.until - 1)
+        <= 1 + plan.reentries_until(child, span, span.until)
+    }
   } by {
-    entries_are_as_planned(plan, breaks, child, plan.whole(), breaks.size)
+    entries_are_as_planned(plan, breaks, child, span, span.until - 1)
   }
 
   Card { plan, breaks }
 }
 
-fn children_over(plan: Plan, limit: Size) -> List<Child> {
-  var children = List<Child>()
+fn find_breaches(plan: Plan) -> List<Breach> {
+  spans = plan.spans()
+  var breaches = List<Breach>()
   for child in 0..plan.squad.size {
-    if plan.reentries(child, plan.whole()) > limit { children.push(child) }
+    for span in spans {
+      if span.reentry_limit is some(limit) and plan.reentries(child, span) > limit {
+        breaches.push(Breach { child, span, limit })
+      }
+    }
   }
 
-  children
+  breaches
 }
 
 // If each break brings on just those who sat out, every entry but the first is a planned reentry.

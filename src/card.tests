@@ -1,4 +1,4 @@
-import ./samples { plan_of }
+import ./samples { in_halves, plan_of }
 
 // Ana comes back twice, and Cy once. Ben is always on, in one position or the other.
 const rotation: List<List<Child>> = [[0, 1], [1, 2], [0, 1], [1, 2], [1, 0]]
@@ -13,12 +13,33 @@ test "a plan that's within the limit, or has none, gets its card" {
   ]
 }
 
-test "a plan that's over the limit is refused, with every such child" {
-  expect Card.write(plan_of(rotation, reentry_limit: 1)) fails OverLimit { limit: 1, children: [0] }
-  expect Card.write(plan_of(rotation, reentry_limit: 0)) fails OverLimit {
-    limit: 0,
-    children: [0, 2],
+// Each breach's child, half and limit.
+fn breaches_of(plan: Plan) -> List<(Child, Size?, Size)> {
+  _ = Card.write(plan) catch over {
+    return over.breaches.map(breach => (breach.child, breach.span.half, breach.limit))
   }
+
+  []
+}
+
+test "a plan that's over the limit is refused, with every such child" {
+  expect breaches_of(plan_of(rotation, reentry_limit: 1)) == [(0, none, 1)]
+  expect breaches_of(plan_of(rotation, reentry_limit: 0)) == [(0, none, 0), (2, none, 0)]
+}
+
+// Ana comes back within the first half, and Ben within the second.
+const turns: List<List<Child>> = [[0], [1], [0], [1], [0], [1]]
+
+test "each half has its own limit" {
+  plan = plan_of(turns)
+  expect breaches_of(in_halves(plan, second: 3, limits: (0, 1))) == [(0, 1, 0)]
+  expect breaches_of(in_halves(plan, second: 3, limits: (none, 0))) == [(1, 2, 0)]
+  expect breaches_of(in_halves(plan, second: 3, limits: (1, 1))) == []
+}
+
+test "the game's limit applies too, and comes first for each child" {
+  expect breaches_of(in_halves(plan_of(turns, reentry_limit: 1), second: 3, limits: (0, 0)))
+    == [(0, none, 1), (0, 1, 0), (1, none, 1), (1, 2, 0)]
 }
 
 test "with no reentries, substitutes may still come on and children may still move" {

@@ -4,9 +4,9 @@
 import cli
 import io
 import system
-import ./card { Card, OverLimit, is_over_limit }
+import ./card { Breach, Card, OverLimit, breaks_limit, is_over_limit }
 import ./lineup { Child }
-import ./plan { Plan }
+import ./plan { Plan, Span }
 import ./plan_file
 import ./printout
 import ./verify
@@ -45,18 +45,18 @@ fn read_plan(file: cli.File?) -> Plan {
 }
 
 fn refusal(plan: Plan, over: OverLimit) -> Failure {
-  claim result.exit == :over_limit and result.lines.size == over.children.size
-  claim every n, child in over.children {
-    child < plan.squad.size and names(result.lines[n], plan, child)
-  }
+  claim result.exit == :over_limit and result.lines.size == over.breaches.size
+  claim every n, breach in over.breaches { names(result.lines[n], plan, breach.child, breach.span) }
 
-  lines = over.children.map(child => {
-    periods = plan.reentry_periods(child, plan.whole())
-    times = periods.size.with_noun("time", "times")
-    "{plan.squad[child]} would reenter {times}, and the limit is {over.limit} ({listed(periods)})"
-  })
+  Failure { exit: :over_limit, lines: over.breaches.map(breach => describe(plan, breach)) }
+}
 
-  Failure { exit: :over_limit, lines }
+fn describe(plan: Plan, breach: Breach) -> Text {
+  periods = plan.reentry_periods(breach.child, breach.span)
+  times = periods.size.with_noun("time", "times")
+  place = if breach.span.half is some(half) { " in half {half}" } else { "" }
+  "{plan.squad[breach.child]} would reenter {times}{place}, "
+    + "and the limit is {breach.limit} ({listed(periods)})"
 }
 
 // As the card numbers them.
@@ -65,22 +65,29 @@ fn listed(periods: [Size]) -> Text {
   if periods.size == 1 { "period {numbers}" } else { "periods {numbers}" }
 }
 
-spec fn names(line: [u8], plan: Plan, child: Child) -> Bool {
-  plan.squad.get(child) is some(name) and (name.bytes + " would reenter ".bytes).is_prefix_of(line)
+// The line names the child, and the half if the span is one.
+spec fn names(line: [u8], plan: Plan, child: Child, span: Span) -> Bool {
+  name = plan.squad.get(child) else return false
+  count = plan.reentries_until(child, span, span.until)
+  times = decimal_with_commas(count) + if count == 1 { " time".bytes } else { " times".bytes }
+  place = if span.half is some(half) { " in half ".bytes + decimal(half) } else { [] }
+  (name.bytes + " would reenter ".bytes + times + place + ", ".bytes).is_prefix_of(line)
 }
 
-spec fn breaks_limit(plan: Plan) -> Bool {
-  any child in 0..plan.squad.size { is_over_limit(plan, child) }
-}
-
-// There's a line for each child who is over the limit, and no other line.
+// There's a line for each child and each limit that they break, and no other line.
 spec fn names_those_over(lines: [Text], plan: Plan) -> Bool {
   misses_nobody = every child in 0..plan.squad.size {
-    not is_over_limit(plan, child) or lines.any(line => names(line, plan, child))
+    every span in plan.spans() {
+      not is_over_limit(plan, child, span) or lines.any(line => names(line, plan, child, span))
+    }
   }
 
   misses_nobody and every line in lines {
-    any child in 0..plan.squad.size { is_over_limit(plan, child) and names(line, plan, child) }
+    any child in 0..plan.squad.size {
+      any span in plan.spans() {
+        is_over_limit(plan, child, span) and names(line, plan, child, span)
+      }
+    }
   }
 }
 
@@ -117,7 +124,7 @@ claim before io.write_stdout(printed) {
 claim never uses Stdout except [io.write_stdout, cli.read, cli.report]
 
 fn main() -> u8 {
-  // Just the plans that are over the limit are refused for it, and the children are named.
+  // Just the plans that are over a limit are refused for it, and the children are named.
   claim (result == 1) == any read_plan(_) returned plan { breaks_limit(plan) }
   claim if result == 1 {
     any read_plan(_) returned plan {

@@ -10,6 +10,7 @@ pub data Span {
   half: Size?,  // Its number, counting from 1. It's none for the whole game.
   from: Size,
   until: Size,
+  reentry_limit: Size? = none,  // For each child, in these periods alone.
 } where from < until
 
 // The halves follow one another from the kickoff to the end, so each period is in just one.
@@ -24,7 +25,7 @@ pub fn are_halves(spans: [Span], period_count: Size) -> Bool {
 
 pub data Plan {
   title: Text?,
-  reentry_limit: Size?,  // For each child. It's none if reentries are unlimited.
+  reentry_limit: Size?,  // For each child, over the game. It's none if reentries are unlimited.
   squad: List<Text>,
   positions: List<Text>,
   periods: List<Period>,
@@ -39,9 +40,11 @@ pub data Plan {
     // The whole game's length fits in Minutes, so every part of it does.
     and periods.sum(period => i128(period.minutes.units)) <= Int.max_value()
 
-pub fn Plan.whole(self) -> Span { Span { half: none, from: 0, until: @periods.size } }
+pub fn Plan.whole(self) -> Span {
+  Span { half: none, from: 0, until: @periods.size, reentry_limit: @reentry_limit }
+}
 
-// In the order in which their tables are printed.
+// In the order of their tables, and of a child's lines in a refusal.
 pub fn Plan.spans(self) -> List<Span> { [@whole()] + @halves }
 
 pub fn Plan.plays(self, child: Child, period: Int) -> Bool {

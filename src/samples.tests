@@ -15,12 +15,12 @@ pub fn plan_of(lineups: [List<Child>], reentry_limit: Size? = none) -> Plan {
 }
 
 // The same game in two halves, of which the second begins with this period.
-pub fn in_halves(plan: Plan, second: Size) -> Plan {
+pub fn in_halves(plan: Plan, second: Size, limits: (Size?, Size?) = (none, none)) -> Plan {
   Plan {
     ..plan,
     halves: [
-      Span { half: 1, from: 0, until: second },
-      Span { half: 2, from: second, until: plan.periods.size },
+      Span { half: 1, from: 0, until: second, reentry_limit: limits.0 },
+      Span { half: 2, from: second, until: plan.periods.size, reentry_limit: limits.1 },
     ],
   }
 }
