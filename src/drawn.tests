@@ -13,7 +13,8 @@ pub data Game {
   positions: List<Text>,
   lengths: List<Int>,  // In hundredths of a minute.
   lineups: List<List<Text>>,
-  halves: List<Int>,  // Each period's half. It's empty if the game has no Half row.
+  halves: List<Int>,        // Each period's half. It's empty if the game has no Half row.
+  half_limits: List<Int?>,  // One for each half.
 }
 
 // Some are nearly alike, some need quotes, and some look like a heading, a keyword or a number.
@@ -88,15 +89,26 @@ pub fn game(edit rng: random.Rng, team_size: TeamSize, period_count: PeriodCount
     for n in 1..period_count { halves.push(halves[n - 1] + Int(rng.below(3) == 0)) }
   }
 
+  var half_limits = List<Int?>()
+  for _ in 0..(halves.last() else 0) {
+    is_new = half_limits.is_empty() or rng.below(2) == 0
+    half_limits.push(if is_new { any_limit(edit rng, 2) } else { half_limits[0] })
+  }
+
   Game {
     title: if rng.below(2) == 0 { none } else { "Otters, away" },
-    limit: if rng.below(3) == 0 { none } else { rng.below(4) },
+    limit: any_limit(edit rng, 4),
     squad,
     positions: some_of(edit rng, places, team_size),
     lengths,
     lineups,
     halves,
+    half_limits,
   }
+}
+
+fn any_limit(edit rng: random.Rng, below: Int) -> Int? {
+  if rng.below(3) == 0 { none } else { rng.below(below) }
 }
 
 fn some_of(edit rng: random.Rng, pool: [Text], count: Int) -> List<Text> {
@@ -136,12 +148,8 @@ pub fn Game.rows_without_players(self, edit rng: random.Rng) -> List<List<Text>>
     lengths.push(number.replace(".", one_of(edit rng, [".", ","])))
   }
 
-  limit = if @limit is some(count) { "{count}" } else { recased(edit rng, "unlimited") }
-  var others: List<List<Text>> = [
-    lengths,
-    [retyped(edit rng, "Reentries"), limit],
-    [retyped(edit rng, "Squad")] + @squad,
-  ]
+  var others: List<List<Text>> = [lengths, [retyped(edit rng, "Squad")] + @squad]
+  others.append(@limit_rows(edit rng))
   if @title is some(title) { others.push([retyped(edit rng, "Game"), title]) }
   if rng.below(4) == 0 { others.push([retyped(edit rng, "Game")]) }
   if rng.below(2) == 0 { others.push(@period_row(edit rng)) }
@@ -150,6 +158,26 @@ pub fn Game.rows_without_players(self, edit rng: random.Rng) -> List<List<Text>>
   for _ in 0..[0, 0, 1, 2, 8][rng.below(5)] { others.push(@bench_row(edit rng)) }
   for row in others { rows.insert(rng.below(rows.size + 1), row) }
   rows
+}
+
+// A row that says "unlimited" may be left out, but not both of them.
+fn Game.limit_rows(self, edit rng: random.Rng) -> List<List<Text>> {
+  whole: List<Text> = [retyped(edit rng, "Reentries"), limit_cell(edit rng, @limit)]
+  if @halves.is_empty() { return [whole] }
+
+  var by_half: List<Text> = [retyped(edit rng, "Half reentries")]
+  for limit in @half_limits { by_half.push(limit_cell(edit rng, limit)) }
+  if @half_limits.all(limit => limit == @half_limits[0]) and rng.below(2) == 0 {
+    by_half.truncate(2)
+  }
+
+  if @limit is none and rng.below(2) == 0 { return [by_half] }
+  if @half_limits.all(limit => limit is none) and rng.below(2) == 0 { return [whole] }
+  [whole, by_half]
+}
+
+fn limit_cell(edit rng: random.Rng, limit: Int?) -> Text {
+  if limit is some(count) { "{count}" } else { recased(edit rng, "unlimited") }
 }
 
 // It may have any number of cells, and some are spelled like a child's name.

@@ -371,6 +371,181 @@ test "each later half ends its first period with the lineup, even if nobody sits
   with_tool(() => { expect run_command("", input) == CommandResult { stdout } })
 }
 
+test "with no reentry in the same half, a child may play a spell in each" with scenarios {
+  input = """
+    Game,Otters v Herons
+    Players,3
+    Half reentries,0
+    Squad,Ana,Ben,Cy,Dee,Mary Jo
+    Half,1,1,1,2,2,2
+    Minutes,10,10,10,10,10,10
+    GK,Ana,Ana,Ana,Ben,Ben,Ben
+    Left half,Ben,Ben,Dee,Mary Jo,Ana,Ana
+    ST,Cy,Mary Jo,Mary Jo,Cy,Cy,Dee
+    """
+  stdout = """
+    GAME "Otters v Herons"
+
+    PERIOD 1 FROM 0 TO 10
+      START Ana AT GK
+      START Ben AT "Left half"
+      START Cy AT ST
+      BENCH Dee "Mary Jo"
+
+    PERIOD 2 FROM 10 TO 20
+      REPLACE Cy WITH "Mary Jo"  # Mary Jo to ST
+
+    PERIOD 3 FROM 20 TO 30
+      REPLACE Ben WITH Dee  # Dee to Left half
+
+    PERIOD 4 FROM 30 TO 40
+      REPLACE Ana WITH Ben     # Ben to GK
+      SWAP "Left half" AND ST  # Mary Jo to Left half
+      REPLACE Dee WITH Cy      # Cy to ST
+      # Half 2 lineup: Ben at GK, Mary Jo at Left half, Cy at ST
+      # Half 2 bench: Ana, Dee
+
+    PERIOD 5 FROM 40 TO 50
+      REPLACE "Mary Jo" WITH Ana  # Ana to Left half
+
+    PERIOD 6 FROM 50 TO 60
+      REPLACE Cy WITH Dee  # Dee to ST
+
+    END
+
+    Child    Minutes  Reentries
+    Ana           50          1
+    Ben           50          1
+    Cy            30          1
+    Dee           20          1
+    Mary Jo       30          0
+
+    Half 1   Minutes  Reentries
+    Ana           30          0
+    Ben           20          0
+    Cy            10          0
+    Dee           10          0
+    Mary Jo       20          0
+
+    Half 2   Minutes  Reentries
+    Ana           20          0
+    Ben           30          0
+    Cy            20          0
+    Dee           10          0
+    Mary Jo       10          0
+
+    """
+  with_tool(() => { expect run_command("", input) == CommandResult { stdout } })
+}
+
+test "a sheet with merged cells, and a limit for each half" with scenarios {
+  input = "HALF;1;;2;;\r\nSquad;Ana;Ben;Cy;;\r\nMinutes;12,5;12,5;10;7,5;7,5\r\n"
+    + "GK;Ana;Ben;Ana;Ben;Ana\r\nBench;Ben;Ana;;;\r\nhalf Reentries;0;1;;;\r\nReentries;2;;;;\r\n"
+  stdout = """
+    PERIOD 1 FROM 0 TO 12.5
+      START Ana AT GK
+      BENCH Ben Cy
+
+    PERIOD 2 FROM 12.5 TO 25
+      REPLACE Ana WITH Ben  # Ben to GK
+
+    PERIOD 3 FROM 25 TO 35
+      REPLACE Ben WITH Ana  # Ana to GK
+      # Half 2 lineup: Ana at GK
+      # Half 2 bench: Ben, Cy
+
+    PERIOD 4 FROM 35 TO 42.5
+      REPLACE Ana WITH Ben  # Ben to GK
+
+    PERIOD 5 FROM 42.5 TO 50
+      REPLACE Ben WITH Ana  # Ana to GK
+
+    END
+
+    Child  Minutes  Reentries
+    Ana         30          2
+    Ben         20          1
+    Cy           0          0
+
+    Half 1  Minutes  Reentries
+    Ana        12.5          0
+    Ben        12.5          0
+    Cy            0          0
+
+    Half 2  Minutes  Reentries
+    Ana        17.5          1
+    Ben         7.5          0
+    Cy            0          0
+
+    """
+  with_tool(() => { expect run_command("", input) == CommandResult { stdout } })
+}
+
+test "coming back within a half is refused, though the game's limit allows it" with scenarios {
+  input = """
+    Reentries,1
+    Half reentries,0,1
+    Squad,Ana,Ben
+    Half,1,1,1,2
+    Minutes,10,10,10,30
+    GK,Ana,Ben,Ana,Ana
+    """
+  stderr = "subcard: Ana would reenter 1 time in half 1, and the limit is 0 (period 3)\n"
+  with_tool(() => {
+    expect run_command("", input) == CommandResult { exit_code: 1, stderr }
+  })
+}
+
+test "coming back at half time still counts for the game" with scenarios {
+  input = """
+    Reentries,0
+    Half reentries,unlimited,0
+    Squad,Ana,Ben
+    Half,1,1,2
+    Minutes,10,10,20
+    GK,Ana,Ben,Ana
+    """
+  stderr = "subcard: Ana would reenter 1 time, and the limit is 0 (period 3)\n"
+  with_tool(() => {
+    expect run_command("", input) == CommandResult { exit_code: 1, stderr }
+  })
+}
+
+test "a refusal has a line for each child and each limit broken" with scenarios {
+  input = """
+    Reentries,2
+    Half reentries,0
+    Squad,Ben,Ana,Cy
+    Half,1,1,1,1,2
+    Minutes,5,5,5,5,5,5,5
+    GK,Ana,Ben,Ana,Ben,Ana,Cy,Ana
+    """
+  stderr = """
+    subcard: Ben would reenter 1 time in half 1, and the limit is 0 (period 4)
+    subcard: Ana would reenter 3 times, and the limit is 2 (periods 3, 5, 7)
+    subcard: Ana would reenter 1 time in half 1, and the limit is 0 (period 3)
+    subcard: Ana would reenter 1 time in half 2, and the limit is 0 (period 7)
+
+    """
+  with_tool(() => {
+    expect run_command("", input) == CommandResult { exit_code: 1, stderr }
+  })
+}
+
+test "too few limits for the halves are refused" with scenarios {
+  input = """
+    Reentries,1
+    Half reentries,0,1
+    Squad,Ana,Ben
+    Half,1,2,3
+    Minutes,20,20,5
+    GK,Ana,Ben,Ben
+    """
+  with_tool(() => {
+    expect run_command("", input) == unread("line 2: Half reentries has 2 values for 3 halves")
+  })
+}
+
 test "a wrong Half row is refused, though the plan is also over the limit" with scenarios {
   with_tool(() => {
     expect run_turns(0, "Half,1,2,1")

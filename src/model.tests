@@ -20,18 +20,18 @@ fn reentries(game: Game, part: Int, name: Str) -> List<Int> {
 }
 
 pub fn refusals(game: Game) -> Text {
-  limit = game.limit else return ""
-  var text = ""
-  for name in game.squad {
-    periods = reentries(game, 0, name).map(number => "{number}")
-    if periods.size <= limit { continue }
+  game.squad.flat_map(name => parts(game).filter_map(part => refusal(game, part, name))).join("")
+}
 
-    plural = if periods.size == 1 { "" } else { "s" }
-    text.add("subcard: {name} would reenter {periods.size} time{plural}, and the limit is {limit}")
-    text.add(" (period{plural} {periods.join(", ")})\n")
-  }
+fn refusal(game: Game, part: Int, name: Str) -> Text? {
+  limit = try if part == 0 { game.limit } else { game.half_limits[part - 1] }
+  periods = reentries(game, part, name).map(number => "{number}")
+  if periods.size <= limit { return none }
 
-  text
+  plural = if periods.size == 1 { "" } else { "s" }
+  half = if part == 0 { "" } else { " in half {part}" }
+  "subcard: {name} would reenter {periods.size} time{plural}{half}, and the limit is {limit}"
+    + " (period{plural} {periods.join(", ")})\n"
 }
 
 fn totals(game: Game, part: Int) -> List<Text> {

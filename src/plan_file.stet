@@ -6,14 +6,15 @@ import ./plan { Minutes, Period, Plan, Span, are_halves }
 
 pub data Mistake { line: Size?, message: Text }
 
-table Heading | label: Str {
-  game        | "Game"
-  players     | "Players"
-  reentries   | "Reentries"
-  squad       | "Squad"
-  period      | "Period"
-  half        | "Half"
-  minutes     | "Minutes"
+table Heading    | label: Str       | key: Str {
+  game           | "Game"           | "game"
+  players        | "Players"        | "players"
+  reentries      | "Reentries"      | "reentries"
+  squad          | "Squad"          | "squad"
+  period         | "Period"         | "period"
+  half           | "Half"           | "half"
+  half_reentries | "Half reentries" | "half reentries"
+  minutes        | "Minutes"        | "minutes"
 }
 
 // In the order in which they're tried.
@@ -53,8 +54,7 @@ type Row { line: Size, label: Text, key: Text, values: List<Text> }
 
 fn Row.mistake(self, message: Str) -> Mistake { Mistake { line: @line, message } }
 
-// A heading's name is in lower case, as a key is.
-fn Row.has_heading(self, heading: Heading) -> Bool { @key == heading.name }
+fn Row.has_heading(self, heading: Heading) -> Bool { @key == heading.key }
 
 fn Row.is_headed(self) -> Bool { Heading.all.any(heading => @has_heading(heading)) }
 
@@ -114,11 +114,12 @@ pub fn parse(text: Str) -> Plan {
 
   sheet = read_sheet(text)
   title = sheet.find(:game).map(row => row.only_value())
-  reentry_limit = read_limit(sheet.row(:reentries))
+  reentry_limit = read_game_limit(sheet)
   squad = sheet.row(:squad)
   children = index_squad(squad)
   lengths = read_lengths(sheet.row(:minutes))
-  halves = if sheet.find(:half) is some(row) { read_halves(row, lengths.size) } else { [] }
+  var halves = if sheet.find(:half) is some(row) { read_halves(row, lengths.size) } else { [] }
+  if sheet.find(:half_reentries) is some(row) { limit_halves(edit halves, row) }
 
   places = sheet.rows.filter(row => row.is_position())
   if places.is_empty() {
@@ -144,17 +145,19 @@ spec fn has_headed_rows(plan: Plan, rows: [Row]) -> Bool {
         if row.has_heading(heading) { has_values(plan, heading, row.values) }
       }
     } else {
-      may_lack(plan, heading)
+      may_lack(plan, heading, rows)
     }
   }
 }
 
-spec fn may_lack(plan: Plan, heading: Heading) -> Bool {
+spec fn may_lack(plan: Plan, heading: Heading, rows: [Row]) -> Bool {
   match heading {
     :game => plan.title is none
     :players | :period => true
     :half => plan.halves.is_empty()
-    :reentries | :squad | :minutes => false
+    :reentries => plan.reentry_limit is none and rows.any(row => row.has_heading(:half_reentries))
+    :half_reentries => plan.halves.all(half => half.reentry_limit is none)
+    :squad | :minutes => false
   }
 }
 
@@ -171,6 +174,7 @@ spec fn has_values(plan: Plan, heading: Heading, values: [Text]) -> Bool {
     :squad => plan.squad == values
     :period => true  // It only names the columns.
     :half => values.size <= plan.periods.size and has_halves(plan.halves, values)
+    :half_reentries => has_half_limits(plan.halves, values)
     :minutes => plan.periods.size == values.size
       and every n, word in values { read_minutes(word) == plan.periods[n].minutes }
   }
@@ -185,6 +189,19 @@ spec fn has_halves(halves: [Span], words: [Text]) -> Bool {
         if half.from <= period < half.until { word.is_empty() or word.to_int() == n + 1 }
       }
   }
+}
+
+spec fn has_half_limits(halves: [Span], words: [Text]) -> Bool {
+  not halves.is_empty()
+    and (words.size == 1 or words.size == halves.size)
+    and every n, half in halves {
+      is_half_limit(words[if words.size == 1 { 0 } else { n }], half.reentry_limit)
+    }
+}
+
+spec fn is_half_limit(word: Str, limit: Size?) -> Bool {
+  if limit is some(count) { return word.to_int() == count }
+  unicode.equals_no_case(word, "unlimited") or is_out_of_reach(word)
 }
 
 // Each cell names the child who has that row's position in that column's period.
@@ -235,7 +252,7 @@ fn has_squad_row(text: Str, separator: csv.Separator) -> Bool {
   var reader = csv.reader(strict, separator)
   while reader.next() {
     [label, ..] = reader.row else continue
-    if key_of(label) != Heading.squad.name { continue }
+    if key_of(label) != Heading.squad.key { continue }
 
     // Such a row may read the same with any separator, so it doesn't show which is the file's own.
     if reader.row[1..].all(cell => trimmed(cell).is_empty()) {
@@ -319,8 +336,14 @@ fn Row.only_value(self) -> Text {
   value
 }
 
-fn read_limit(row: Row) -> Size? {
-  word = row.only_value()
+fn read_game_limit(sheet: Sheet) -> Size? {
+  if sheet.find(:reentries) is none and sheet.find(:half_reentries) is not none { return none }
+
+  row = sheet.row(:reentries)
+  read_limit(row, row.only_value())
+}
+
+fn read_limit(row: Row, word: Str) -> Size? {
   if unicode.equals_no_case(word, "unlimited") { return none }
   if word.to_int() is some(number) and Size.of(number) is some(limit) { return limit }
   fail row.mistake("expected a number of reentries or \"unlimited\", but found {word}")
@@ -425,6 +448,29 @@ fn read_half_starts(row: Row, period_count: Size) -> List<Size> {
   }
 
   starts
+}
+
+fn limit_halves(edit halves: List<Span>, row: Row) {
+  if halves.is_empty() { fail row.mistake("{row.label} needs a Half row") }
+
+  count = row.values.size
+  if count != 1 and count != halves.size {
+    values = count.with_noun("value", "values")
+    fail row.mistake("{row.label} has {values} for {halves.size.with_noun("half", "halves")}")
+  }
+
+  for n, edit half in halves {
+    word = row.values[if count == 1 { 0 } else { n }]
+    half.reentry_limit = if is_out_of_reach(word) { none } else { read_limit(row, word) }
+  }
+}
+
+// No game has so many periods, so such a number limits nobody.
+fn is_out_of_reach(word: Str) -> Bool {
+  if word.to_int() is some(number) { return number > 0 and Size.of(number) is none }
+
+  digits = word.trim_prefix("+")
+  not digits.is_empty() and digits.bytes.all(byte => byte.is_digit())
 }
 
 fn read_periods(rows: [Row], lengths: [Minutes], children: Map<Text, Child>) -> List<Period> {
