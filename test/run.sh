@@ -69,3 +69,27 @@ test "$code" = 2
 test ! -s card
 labels=$(seq -s ', ' -f p%g 1000)
 test "$(cat refusal)" = "subcard: line 1: Players is 7, but the plan has 1,000 positions: $labels"
+
+# The same game in halves of this many periods each, and with this limit in each half.
+halves() {
+  rotation 250
+  awk -v size="$1" -v limit="$2" 'BEGIN {
+    printf "\nHalf reentries,%s\nHalf", limit
+    for (period = 0; period < 5000; period++) printf ",%d", period / size + 1
+  }'
+}
+
+# Each period is a half of its own, so every spell is free, and the instructions stay as they were.
+halves 1 0 | "$PROGRAM" > card
+test "$(grep -c '^  # Half [0-9]* lineup: ' card)" = 4999
+test "$(grep -c '^  # Half [0-9]* bench: ' card)" = 4999
+test "$(grep -cE '^c[0-9]+ +1 +0$' card)" = 55000
+grep -v '^  # Half ' card | head -n "$(wc -l < expected)" | cmp expected -
+
+code=0
+halves 2500 124 | "$PROGRAM" > card 2> refusal || code=$?
+test "$code" = 1
+test ! -s card
+periods=$(seq -s ', ' 2511 20 5000)
+line="c0 would reenter 125 times in half 2, and the limit is 124 (periods $periods)"
+test "$(sed -n 2p refusal)" = "subcard: $line"
