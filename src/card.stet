@@ -106,28 +106,42 @@ pub spec fn breaks_limit(plan: Plan) -> Bool {
 // There's a breach for each child and each limit that they break, and no other.
 pub spec fn are_breaches(breaches: [Breach], plan: Plan) -> Bool {
   misses_none = every child in 0..plan.squad.size {
-    every span in plan.spans() {
-      not is_over_limit(plan, child, span)
-        or breaches.any(breach => breach.child == child and breach.span == span)
-    }
+    every span in plan.spans() { is_listed_if_over(breaches, plan, child, span) }
   }
 
-  misses_none and every breach in breaches {
-    breach.child < plan.squad.size
-      and plan.spans().has(breach.span)
-      and breach.span.reentry_limit == breach.limit
-      and is_over_limit(plan, breach.child, breach.span)
+  misses_none and every breach in breaches { is_real(breach, plan) }
+}
+
+spec fn is_listed_if_over(breaches: [Breach], plan: Plan, child: Child, span: Span) -> Bool {
+  not is_over_limit(plan, child, span)
+    or breaches.any(breach => breach.child == child and breach.span == span)
+}
+
+spec fn is_real(breach: Breach, plan: Plan) -> Bool {
+  breach.child < plan.squad.size
+    and plan.spans().has(breach.span)
+    and breach.span.reentry_limit == breach.limit
+    and is_over_limit(plan, breach.child, breach.span)
+}
+
+// In the squad's order, and for each child the game first and then the halves, with no repeats.
+spec fn are_in_order(breaches: [Breach]) -> Bool {
+  every n, later in breaches {
+    every earlier in 0..n {
+      comes_before(breaches[earlier], later.child, later.span.half else 0)
+    }
   }
+}
+
+spec fn comes_before(breach: Breach, child: Child, half: Int) -> Bool {
+  breach.child < child or (breach.child == child and (breach.span.half else 0) < half)
 }
 
 pub fn Card.write(plan: Plan) -> Card {
   claim never panics
   claim if succeeds { result.plan == plan }
   claim succeeds == not breaks_limit(plan)
-  claim if fails OverLimit { breaches } {
-    are_breaches(breaches, plan)
-      and breaches.all_distinct(breach => (breach.child, breach.span.half))
-  }
+  claim if fails OverLimit { breaches } { are_breaches(breaches, plan) and are_in_order(breaches) }
 
   breaches = find_breaches(plan)
   if not breaches.is_empty() { fail OverLimit { breaches } }
@@ -150,10 +164,30 @@ pub fn Card.write(plan: Plan) -> Card {
 }
 
 fn find_breaches(plan: Plan) -> List<Breach> {
+  claim never panics
+  claim are_breaches(result, plan) and are_in_order(result)
+
   spans = plan.spans()
   var breaches = List<Breach>()
   for child in 0..plan.squad.size {
-    for span in spans {
+    invariant every breach in breaches { breach.child < child and is_real(breach, plan) }
+    invariant are_in_order(breaches)
+    invariant every earlier in 0..child {
+      every span in spans { is_listed_if_over(breaches, plan, earlier, span) }
+    }
+
+    for n, span in spans {
+      invariant every breach in breaches {
+        is_real(breach, plan) and comes_before(breach, child, n)
+      }
+
+      invariant are_in_order(breaches)
+      invariant every earlier in 0..child {
+        every other in spans { is_listed_if_over(breaches, plan, earlier, other) }
+      }
+
+      invariant every done in 0..n { is_listed_if_over(breaches, plan, child, spans[done]) }
+
       if span.reentry_limit is some(limit) and plan.reentries(child, span) > limit {
         breaches.push(Breach { child, span, limit })
       }

@@ -4,7 +4,7 @@
 import cli
 import io
 import system
-import ./card { Breach, Card, OverLimit, breaks_limit, is_over_limit }
+import ./card { Breach, Card, OverLimit, are_breaches, breaks_limit, is_over_limit }
 import ./lineup { Child }
 import ./plan { Plan, Span }
 import ./plan_file
@@ -45,13 +45,19 @@ fn read_plan(file: cli.File?) -> Plan {
 }
 
 fn refusal(plan: Plan, over: OverLimit) -> Failure {
+  proved require are_breaches(over.breaches, plan)
+  claim names_those_over(result.lines, plan)
   claim result.exit == :over_limit and result.lines.size == over.breaches.size
   claim every n, breach in over.breaches { names(result.lines[n], plan, breach.child, breach.span) }
 
-  Failure { exit: :over_limit, lines: over.breaches.map(breach => describe(plan, breach)) }
+  lines = over.breaches.map(breach => describe(plan, breach))
+  proof one_line_each(lines, over.breaches, plan)
+  Failure { exit: :over_limit, lines }
 }
 
 fn describe(plan: Plan, breach: Breach) -> Text {
+  claim names(result, plan, breach.child, breach.span)
+
   periods = plan.reentry_periods(breach.child, breach.span)
   times = periods.size.with_noun("time", "times")
   place = if breach.span.half is some(half) { " in half {half}" } else { "" }
@@ -67,6 +73,8 @@ fn listed(periods: [Size]) -> Text {
 
 // The line names the child, and the half if the span is one.
 spec fn names(line: [u8], plan: Plan, child: Child, span: Span) -> Bool {
+  opaque
+
   name = plan.squad.get(child) else return false
   count = plan.reentries_until(child, span, span.until)
   times = decimal_with_commas(count) + if count == 1 { " time".bytes } else { " times".bytes }
@@ -76,6 +84,8 @@ spec fn names(line: [u8], plan: Plan, child: Child, span: Span) -> Bool {
 
 // There's a line for each child and each limit that they break, and no other line.
 spec fn names_those_over(lines: [Text], plan: Plan) -> Bool {
+  opaque
+
   misses_nobody = every child in 0..plan.squad.size {
     every span in plan.spans() {
       not is_over_limit(plan, child, span) or lines.any(line => names(line, plan, child, span))
@@ -89,6 +99,12 @@ spec fn names_those_over(lines: [Text], plan: Plan) -> Bool {
       }
     }
   }
+}
+
+proof fn one_line_each(lines: [Text], breaches: [Breach], plan: Plan) {
+  require are_breaches(breaches, plan), lines.size == breaches.size
+  require every n, breach in breaches { names(lines[n], plan, breach.child, breach.span) }
+  claim names_those_over(lines, plan)
 }
 
 fn run(options: Options) {

@@ -45,7 +45,15 @@ pub fn Plan.whole(self) -> Span {
 }
 
 // In the order of their tables, and of a child's lines in a refusal.
-pub fn Plan.spans(self) -> List<Span> { [@whole()] + @halves }
+pub fn Plan.spans(self) -> List<Span> {
+  claim result.size == 1 + @halves.size and every half in @halves { result.has(half) }
+  claim result[0].from == 0
+    and result[0].until == @periods.size
+    and result[0].reentry_limit == @reentry_limit
+  claim every n, span in result { (span.half else 0) == n and span.until <= @periods.size }
+
+  [@whole()] + @halves
+}
 
 pub fn Plan.plays(self, child: Child, period: Int) -> Bool {
   claim result == (0 <= period < @periods.size and @periods[period].lineup.has(child))
@@ -64,8 +72,11 @@ pub fn Plan.minutes(self, child: Child, span: Span) -> Minutes {
   claim result.units == @periods[span.from..span.until].sum(period => period.time_for(child))
 
   var total: Minutes = 0
-  for period in @periods[span.from..span.until] {
-    if period.lineup.has(child) { total += period.minutes }
+  for n in span.from..span.until {
+    invariant total.units == @periods[span.from..n].sum(period => period.time_for(child))
+    invariant 0 <= total.units <= @periods[..n].sum(period => i128(period.minutes.units))
+
+    if @periods[n].lineup.has(child) { total += @periods[n].minutes }
   }
 
   total
@@ -109,4 +120,38 @@ pub fn Plan.reentry_periods(self, child: Child, span: Span) -> List<Size> {
   }
 
   found
+}
+
+// Playing, sitting out and playing again within a span always counts, however far apart they are.
+pub proof fn coming_back_is_counted(
+  plan: Plan,
+  child: Child,
+  span: Span,
+  on: Int,
+  off: Int,
+  back: Int,
+) {
+  require span.from <= on < off < back < span.until
+  require plan.plays(child, on), not plan.plays(child, off), plan.plays(child, back)
+  claim plan.reentries(child, span) > 0
+  decreases back
+
+  if plan.plays(child, back - 1) {
+    coming_back_is_counted(plan, child, span, on, off, back - 1)
+  } else {
+    prove plan.reentry_periods(child, span).has(back)
+  }
+}
+
+// One unbroken spell in a span is never held against a child, whatever they played outside it.
+pub proof fn one_spell_is_free(plan: Plan, child: Child, span: Span, on: Int, off: Int) {
+  require every period in span.from..span.until {
+    plan.plays(child, period) == (on <= period < off)
+  }
+
+  claim plan.reentries(child, span) == 0
+
+  prove if plan.reentry_periods(child, span).first() is some(period) {
+    plan.reenters(child, span, period)
+  }
 }

@@ -130,6 +130,7 @@ pub fn parse(text: Str) -> Plan {
   if sheet.find(:players) is some(row) { check_players(row, positions) }
 
   periods = read_periods(places, lengths, children)
+  prove are_halves(halves, periods.size)
   plan = Plan { title, reentry_limit, squad: squad.values, positions, periods, halves }
   for row in sheet.rows {
     if row.is_bench() { check_bench(row, plan, children) }
@@ -421,9 +422,18 @@ fn read_halves(row: Row, period_count: Size) -> List<Span> {
     are_halves(result, period_count) and has_halves(result, row.values)
   }
 
+  claim if succeeds { result.all(half => half.reentry_limit is none) }
+
   starts = read_half_starts(row, period_count)
   var halves = List<Span>()
   for n, from in starts {
+    invariant halves.size == n and every done, half in halves {
+      half.half == done + 1
+        and half.from == starts[done]
+        and half.until == (starts.get(done + 1) else period_count)
+        and half.reentry_limit is none
+    }
+
     halves.push(Span { half: n + 1, from, until: starts.get(n + 1) else period_count })
   }
 
@@ -432,11 +442,17 @@ fn read_halves(row: Row, period_count: Size) -> List<Span> {
 
 // Returns the first period of each half.
 fn read_half_starts(row: Row, period_count: Size) -> List<Size> {
+  claim if succeeds { row.values.size <= period_count and result.first() == 0 }
+  claim if succeeds { are_starts(result, row.values, row.values.size) }
+
   if row.values.first()?.to_int() != 1 { fail row.mistake("{row.label} has to begin with 1") }
   if row.values.size > period_count { fail row.mistake("{row.label} goes beyond the last period") }
 
   var starts = List<Size>()
   for period, word in row.values {
+    invariant are_starts(starts, row.values, period)
+    invariant if period > 0 { starts.first() == 0 }
+
     half = starts.size
     if word.to_int() == half + 1 {
       starts.push(period)
@@ -450,7 +466,32 @@ fn read_half_starts(row: Row, period_count: Size) -> List<Size> {
   starts
 }
 
+// Among the first `count` cells, each start has its half's number, and no other comes before the
+// next.
+spec fn are_starts(starts: [Size], words: [Text], count: Int) -> Bool {
+  count <= words.size and every n, from in starts {
+    from < count
+      and words[from].to_int() == n + 1
+      and (n + 1 == starts.size or from < starts[n + 1])
+      and every period in from..count {
+        (n + 1 < starts.size and period >= starts[n + 1])
+          or words[period].is_empty()
+          or words[period].to_int() == n + 1
+      }
+  }
+}
+
 fn limit_halves(edit halves: List<Span>, row: Row) {
+  claim halves.size == (old halves).size and every n, half in halves {
+    half == Span { ..(old halves)[n], reentry_limit: half.reentry_limit }
+  }
+
+  claim every count: Size {
+    if are_halves(old halves, count) { are_halves(halves, count) }
+  }
+
+  claim if succeeds { has_half_limits(halves, row.values) }
+
   if halves.is_empty() { fail row.mistake("{row.label} needs a Half row") }
 
   count = row.values.size
