@@ -170,8 +170,6 @@ fn find_breaches(plan: Plan) -> List<Breach> {
   spans = plan.spans()
   var breaches = List<Breach>()
   for child in 0..plan.squad.size {
-    invariant every breach in breaches { breach.child < child and is_real(breach, plan) }
-    invariant are_in_order(breaches)
     invariant every earlier in 0..child {
       every span in spans { is_listed_if_over(breaches, plan, earlier, span) }
     }

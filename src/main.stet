@@ -50,9 +50,7 @@ fn refusal(plan: Plan, over: OverLimit) -> Failure {
   claim result.exit == :over_limit and result.lines.size == over.breaches.size
   claim every n, breach in over.breaches { names(result.lines[n], plan, breach.child, breach.span) }
 
-  lines = over.breaches.map(breach => describe(plan, breach))
-  proof one_line_each(lines, over.breaches, plan)
-  Failure { exit: :over_limit, lines }
+  Failure { exit: :over_limit, lines: over.breaches.map(breach => describe(plan, breach)) }
 }
 
 fn describe(plan: Plan, breach: Breach) -> Text {
@@ -99,12 +97,6 @@ spec fn names_those_over(lines: [Text], plan: Plan) -> Bool {
       }
     }
   }
-}
-
-proof fn one_line_each(lines: [Text], breaches: [Breach], plan: Plan) {
-  require are_breaches(breaches, plan), lines.size == breaches.size
-  require every n, breach in breaches { names(lines[n], plan, breach.child, breach.span) }
-  claim names_those_over(lines, plan)
 }
 
 fn run(options: Options) {

@@ -73,7 +73,6 @@ pub fn Plan.minutes(self, child: Child, span: Span) -> Minutes {
 
   var total: Minutes = 0
   for n in span.from..span.until {
-    invariant total.units == @periods[span.from..n].sum(period => period.time_for(child))
     invariant 0 <= total.units <= @periods[..n].sum(period => i128(period.minutes.units))
 
     if @periods[n].lineup.has(child) { total += @periods[n].minutes }
@@ -111,7 +110,6 @@ pub fn Plan.reentry_periods(self, child: Child, span: Span) -> List<Size> {
 
   var found = List<Size>(), has_played = false
   for period in span.from..span.until {
-    invariant found.size == @reentries_until(child, span, period)
     invariant has_played == @has_played(child, span, period)
 
     if not @plays(child, period) { continue }
@@ -136,11 +134,7 @@ pub proof fn coming_back_is_counted(
   claim plan.reentries(child, span) > 0
   decreases back
 
-  if plan.plays(child, back - 1) {
-    coming_back_is_counted(plan, child, span, on, off, back - 1)
-  } else {
-    prove plan.reentry_periods(child, span).has(back)
-  }
+  if plan.plays(child, back - 1) { coming_back_is_counted(plan, child, span, on, off, back - 1) }
 }
 
 // One unbroken spell in a span is never held against a child, whatever they played outside it.
@@ -150,8 +144,4 @@ pub proof fn one_spell_is_free(plan: Plan, child: Child, span: Span, on: Int, of
   }
 
   claim plan.reentries(child, span) == 0
-
-  prove if plan.reentry_periods(child, span).first() is some(period) {
-    plan.reenters(child, span, period)
-  }
 }

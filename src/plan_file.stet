@@ -417,6 +417,7 @@ fn read_minutes(word: Str) -> Minutes? {
 }
 
 fn read_halves(row: Row, period_count: Size) -> List<Span> {
+  claim never panics
   claim if succeeds { row.values.size <= period_count }
   claim if succeeds {
     are_halves(result, period_count) and has_halves(result, row.values)
@@ -451,7 +452,6 @@ fn read_half_starts(row: Row, period_count: Size) -> List<Size> {
   var starts = List<Size>()
   for period, word in row.values {
     invariant are_starts(starts, row.values, period)
-    invariant if period > 0 { starts.first() == 0 }
 
     half = starts.size
     if word.to_int() == half + 1 {
@@ -482,6 +482,7 @@ spec fn are_starts(starts: [Size], words: [Text], count: Int) -> Bool {
 }
 
 fn limit_halves(edit halves: List<Span>, row: Row) {
+  claim never panics
   claim halves.size == (old halves).size and every n, half in halves {
     half == Span { ..(old halves)[n], reentry_limit: half.reentry_limit }
   }
