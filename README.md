@@ -30,6 +30,7 @@ with a row for each position and a column for each period:
 
 `Game` may be left out or left empty. So may `Period`, which only names the columns, and may have any
 number of cells. `Reentries` is how often each child may come back after going off, or `unlimited`.
+It may be left out only if there's a `Half reentries` row (see [Halves](#halves)).
 This is the second period's card, and examples/otters.card has the whole output:
 
     PERIOD 2 FROM 12.5 TO 25
@@ -43,9 +44,36 @@ The instructions are followed in order, and the remarks are what to call out. To
 
 | Exit code | Meaning |
 |-|-|
-| 1 | The plan breaks the reentry limit, as in `Cy would reenter 1 time, and the limit is 0 (period 3)` |
-| 2 | The plan or the command line can't be read, the Players row or a bench row is wrong, or main.foreign is missing |
+| 1 | The plan breaks a reentry limit, as in `Cy would reenter 1 time, and the limit is 0 (period 3)` |
+| 2 | The plan or the command line can't be read, a Players, Half, Half reentries or bench row is wrong, or main.foreign is missing |
 | 3 | The old reader disagreed, so nothing was printed, or the output couldn't be written |
+
+## Halves
+For a league that says "no reentry in the first half, and one in the second", add two rows anywhere:
+
+    Half,            1,  1,  1,  2,  2,  2
+    Half reentries,  0,  1
+
+`Half` gives each period's half. It begins with 1, and each later number is the same or one more, so extra
+time may be 3 and 4. A period whose cell is empty or missing continues the half before it. `Left half`
+and `Half 1` are positions, but a position can't be called just `Half`.
+
+`Half reentries` is optional, and needs a Half row. It has one value for all halves or one for each, and
+a value is a whole number of 0 or more, or `unlimited`. A child's first spell in each half is free,
+whenever it begins. `Reentries` still limits the whole game, where coming back at half time counts too.
+A mistake in either new row exits with 2, and gives the row's line.
+
+A refusal has a line for each child and each limit broken, with the periods in which they'd come back:
+
+    subcard: Ana would reenter 2 times, and the limit is 1 (periods 3, 5)
+    subcard: Ana would reenter 1 time in half 1, and the limit is 0 (period 3)
+
+On the card, the first period of each later half ends with the whole team:
+
+      # Half 2 lineup: Ana at GK, Mary Jo at LB
+      # Half 2 bench: Ben, Cy
+
+The table of minutes is followed by one for each half, with the minutes and reentries in that half alone.
 
 ## Saving the sheet
 Cells may be separated by commas, semicolons or tabs, one kind for the whole file. The separator is the
@@ -65,7 +93,7 @@ any case, Turkish capitals don't match, so `IŞIK` isn't taken for `Işık`. Bot
 `Players` is optional, but **put it in every plan.** Without it, a row called `Absent` counts as time
 played and can hide a reentry, and a file that has lost its last row gets a card for a smaller team.
 It takes one whole number of 1 or more. A plan with another number of positions gets no card and exits
-with 2, even if it also breaks the reentry limit. The message lists the rows that were taken for positions:
+with 2, even if it also breaks a reentry limit. The message lists the rows that were taken for positions:
 
     subcard: line 1: Players is 3, but the plan has 2 positions: GK, Def 1
 
@@ -84,13 +112,14 @@ either mistake, unless two of them cancel out.
 Bench rows may come anywhere and repeat a label. They may have empty cells, stop short, and list a
 resting child twice or not at all. One is refused if it names someone outside the squad, has a name
 beyond the last period, or names a child who has a position in that period. The command then exits with
-2 and gives the row's line and the name, even if the plan also breaks the reentry limit. Otherwise the
+2 and gives the row's line and the name, even if the plan also breaks a reentry limit. Otherwise the
 card or the reentry refusal is that of the same plan without its bench rows.
 
 ## How far to trust it
 **Proved of reading a plan,** from the point where the file has been split into rows and cells:
-- A plan that's accepted has just the title, limit, squad, period lengths and positions that its rows
-  give. Each child in a position's row is in that position, in that column's period.
+- A plan that's accepted has just the title, limits, squad, period lengths, halves and positions that
+  its rows give. Each child in a position's row is in that position, in that column's period.
+- With a Half row, each period is in just one half, and a number in that row is its period's half.
 - If an accepted plan has a Players row, every period has just that many children on the field.
 - A bench row or a Period row makes no position, so it has no part in the minutes or the reentries.
 - In a plan that's accepted, each name in a bench row is that of a child in the squad, and its column
@@ -100,23 +129,28 @@ card or the reentry refusal is that of the same plan without its bench rows.
 - Each can be carried out, and together they give exactly the planned lineup in every period.
 - No break has an instruction to spare: no shorter list leads to the next lineup.
 - A child who stays on the field between periods is never sent off.
-- Following them takes nobody over the reentry limit.
-- The minutes and reentries worked out for a child are those that following them gives.
+- Following them takes nobody over the game's reentry limit, or over a half's.
+- The minutes and reentries worked out for a child, in the game and in each half, are those that
+  following them gives.
+- Playing, sitting out and playing again within a half always counts as a reentry in it. A single spell
+  in a half never does, whatever the child played before.
 - The calls worked out for an instruction are for just the children whom it puts in their planned
   position. Over a break, each child who moves or comes on is called once, and nobody else is.
   Writing those calls out as remarks is only tested.
 
 **Proved of the command,** once it has read a plan:
-- It exits with 1 exactly when a child is over the limit. It then prints no card, and its refusal has
-  a line that names each such child, and no other line.
+- It exits with 1 exactly when a child is over the game's limit or a half's. It then prints no card.
+  Its refusal has a line for each child and each limit broken, which gives the child, the number of
+  reentries and any half, and it has no other line.
 - Any other plan's card is sent to standard output, unless the check below fails or Python crashes.
   It exits with 0 exactly when that has been written.
 - Parsing a plan, working out its card and turning that into text never panic.
 
 **Checked on every run:** the old reader replays the very text that's to be printed, and has to find
 the plan's lineups, period lengths, minutes and reentries. The table of minutes is read back from that
-text too, and has to show what the old reader counted. It's proved that no card is printed without
-passing both checks.
+text too, and has to show what the old reader counted. That reader knows nothing of halves, so each
+half's table, and the lineup and bench at half time, are compared with what's worked out from the periods
+and lineups that it found. It's proved that no card is printed without passing all these checks.
 
 **Only tested,** mostly on random games of 1 to 11 positions that are typed in many ways, with every
 line of the output compared with a plain model:
@@ -124,11 +158,15 @@ line of the output compared with a plain model:
   answer with commas, semicolons or tabs. A cell such as `Squad, left` has to be in quotes for that.
 - Which cells are empty, skipping a Game row with no title, which spellings are the same name or
   heading, and the value of minutes that have a decimal comma.
-- That a good plan is accepted, with or without Players, Period and bench rows, and that a wrong
-  Players row exits with 2, giving its line, both numbers and the positions.
+- That a good plan is accepted, with or without Players, Period, Half, Half reentries and bench rows,
+  and that a wrong Players row exits with 2, giving its line, both numbers and the positions.
+- That a wrong Half or Half reentries row exits with 2 and gives its line, and which numbers are so
+  large that a half's limit is taken for `unlimited`.
 - Which labels make a bench row, and that a wrong name in one exits with 2, giving the line and name.
 - That the text has one line for each instruction, with a remark beside it that names the right
   children and positions. The old reader skips remarks, and wouldn't notice two swaps that cancel out.
+- That the remarks at half time come after the instructions, and how the tables are lined up.
 - That the checks pass a true card, and catch a false one.
-- The rest of a refusal's wording, and writing its lines to standard error.
+- The rest of a refusal's wording, with its limit and periods, the order of its lines, and writing them
+  to standard error.
 - The Python module.
