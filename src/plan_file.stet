@@ -130,7 +130,14 @@ pub fn parse(text: Str) -> Plan {
   if sheet.find(:players) is some(row) { check_players(row, positions) }
 
   periods = read_periods(places, lengths, children)
+
+  // These steps keep the proof that building the Plan never panics short.
   prove are_halves(halves, periods.size)
+  prove periods.map(period => period.minutes) == lengths
+  prove every period in periods {
+    every child in period.lineup { child < squad.values.size }
+  }
+
   plan = Plan { title, reentry_limit, squad: squad.values, positions, periods, halves }
   for row in sheet.rows {
     if row.is_bench() { check_bench(row, plan, children) }
