@@ -1,7 +1,10 @@
 # Notes
 
 ## Open questions
-None.
+- **What should the card call two children who share a first name?** The ticket for `Names, first` would
+  make both Sam Lee and Sam Park `Sam`. The league's reader refuses such a card, and nobody could tell
+  which Sam goes on, so rules 1 and 7 can't hold with it. For now those children keep their whole names,
+  and the rest of the squad is shortened. `Sam L` would be narrower, but it isn't a name in the sheet.
 
 ## Rules that must always hold
 1. Replaying a card gives exactly the lineup that I planned, in every period.
@@ -21,6 +24,9 @@ None.
     within every limit isn't.
 13. The lineup, minutes and reentries printed for a half are those that the league's reader finds on
     replaying the card.
+14. A Names row changes only how children's names are printed. The periods, the substitutions and their
+    order, and every number stay as they were.
+15. A plan with `Names, full` gets exactly the output of one with no Names row, which has whole names.
 
 ## Other rules
 - A reentry is each time that a child comes back on after having played and sat out. A substitute's
@@ -40,12 +46,17 @@ None.
 - Every position is filled in every period, since neither instruction can change how many play.
 - A name that isn't in the Squad row is refused, so that a misspelling can't hide a reentry.
 - Names and headings match whatever their case, but I is the capital of i alone, even in a Turkish
-  name. A name is printed as the Squad row spells it.
+  name. A name is printed as the Squad row spells it, or with `Names, first` up to its first ordinary
+  space. One with a comma in it stays whole, and refusals and other messages give the whole name.
+- Children whose first names match, as names do, keep their whole names, even if one of them never
+  plays. So does a child whose name has nothing that can be seen before its first space.
+- A Names row has one value, `first` or `full`, in any case. Any other Names row, or a second one, is
+  refused with 2, even if the plan also breaks a reentry limit.
 - A character that can't be seen, such as a zero-width space or a byte-order mark, makes no
   difference to a name, a heading or a label. A cell with nothing else in it is empty.
 - Rows may come in any order, and only a bench row may repeat a label. Any row that isn't Game,
-  Players, Reentries, Half, Half reentries, Squad, Period, Minutes or a bench row is a position, so a
-  plan has no comments, and `#9` is a position's name. `Half reentries` has one ordinary space in it.
+  Players, Reentries, Half, Half reentries, Squad, Names, Period, Minutes or a bench row is a position,
+  so a plan has no comments, and `#9` is a position's name. `Half reentries` has one ordinary space in it.
 - A Players row has one whole number of 1 or more. If the plan has another number of positions, it's
   refused with 2, even if it also breaks a reentry limit.
 - A Period row changes no answer. It may have any number of cells, and they may be empty.
