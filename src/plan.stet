@@ -25,14 +25,16 @@ pub fn are_halves(spans: [Span], period_count: Size) -> Bool {
 
 pub data Plan {
   title: Text?,
-  reentry_limit: Size?,  // For each child, over the game. It's none if reentries are unlimited.
-  squad: List<Text>,
+  reentry_limit: Size?,    // For each child, over the game. It's none if reentries are unlimited.
+  squad: List<Text>,       // Whole names, which are those that a message gives.
+  card_names: List<Text>,  // What the card and its tables call each child in the squad.
   positions: List<Text>,
   periods: List<Period>,
   halves: List<Span> = [],  // It's empty if the plan doesn't give them.
 }
   where positions.size > 0
     and periods.size > 0
+    and card_names.size == squad.size
     and every period in periods {
       period.lineup.size == positions.size and every child in period.lineup { child < squad.size }
     }

@@ -138,7 +138,16 @@ pub fn parse(text: Str) -> Plan {
     every child in period.lineup { child < squad.values.size }
   }
 
-  plan = Plan { title, reentry_limit, squad: squad.values, positions, periods, halves }
+  plan = Plan {
+    title,
+    reentry_limit,
+    squad: squad.values,
+    card_names: squad.values,
+    positions,
+    periods,
+    halves,
+  }
+
   for row in sheet.rows {
     if row.is_bench() { check_bench(row, plan, children) }
   }

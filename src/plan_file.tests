@@ -15,6 +15,7 @@ test "a plan is read" {
     title: "Otters v Herons",
     reentry_limit: 1,
     squad: ["Ana", "Ben", "Zoë"],
+    card_names: ["Ana", "Ben", "Zoë"],
     positions: ["GK", "ST"],
     periods: [Period { minutes: 10, lineup: [0, 1] }, Period { minutes: 12.5, lineup: [1, 2] }],
   }

@@ -33,7 +33,7 @@ pub fn of(card: Card) -> Text {
 fn kickoff(plan: Plan) -> Text {
   var text = ""
   for position, child in plan.periods[0].lineup {
-    text.add("  START {word(plan.squad[child])} AT {word(plan.positions[position])}\n")
+    text.add("  START {word(plan.card_names[child])} AT {word(plan.positions[position])}\n")
   }
 
   bench = bench_in(plan, 0).map(name => word(name))
@@ -45,7 +45,7 @@ fn kickoff(plan: Plan) -> Text {
 fn half_time(plan: Plan, half: Int, period: Size) -> Text {
   var places = List<Text>()
   for position, child in plan.periods[period].lineup {
-    places.push("{plan.squad[child]} at {plan.positions[position]}")
+    places.push("{plan.card_names[child]} at {plan.positions[position]}")
   }
 
   var text = "  # Half {half} lineup: {places.join(", ")}\n"
@@ -56,7 +56,7 @@ fn half_time(plan: Plan, half: Int, period: Size) -> Text {
 
 fn bench_in(plan: Plan, period: Size) -> List<Text> {
   var bench = List<Text>()
-  for child, name in plan.squad {
+  for child, name in plan.card_names {
     if not plan.plays(child, period) { bench.push(name) }
   }
 
@@ -74,7 +74,7 @@ fn break_before(card: Card, period: Size) -> Text {
   planned = plan.periods[period].lineup
   var rows = List<List<Text>>()
   for cue in cues.at_break(card, period - 1) {
-    calls = cue.placed.map(at => "{plan.squad[planned[at]]} to {plan.positions[at]}")
+    calls = cue.placed.map(at => "{plan.card_names[planned[at]]} to {plan.positions[at]}")
     rows.push(["  {instruction(plan, cue.step)}", "# {calls.join(", ")}"])
   }
 
@@ -83,7 +83,7 @@ fn break_before(card: Card, period: Size) -> Text {
 
 fn instruction(plan: Plan, step: Instruction) -> Text {
   match step {
-    :replace(off, on) => "REPLACE {word(plan.squad[off])} WITH {word(plan.squad[on])}"
+    :replace(off, on) => "REPLACE {word(plan.card_names[off])} WITH {word(plan.card_names[on])}"
     :swap(a, b) => "SWAP {word(plan.positions[a])} AND {word(plan.positions[b])}"
   }
 }
@@ -91,7 +91,7 @@ fn instruction(plan: Plan, step: Instruction) -> Text {
 fn minutes_table(plan: Plan, span: Span) -> Text {
   heading = if span.half is some(half) { "Half {half}" } else { "Child" }
   var rows: List<List<Text>> = [[heading, "Minutes", "Reentries"]]
-  for child, name in plan.squad {
+  for child, name in plan.card_names {
     rows.push([name, number(plan.minutes(child, span)), "{plan.reentries(child, span)}"])
   }
 

@@ -34,7 +34,8 @@ test "a card with a chain, a cycle and a quiet break" {
 }
 
 test "each half has a table, with its own widths" {
-  plan = Plan { ..in_halves(plan_of([[0], [1], [0], [0]]), second: 3), squad: ["Ana", "Ben"] }
+  squad: List<Text> = ["Ana", "Ben"]
+  plan = Plan { ..in_halves(plan_of([[0], [1], [0], [0]]), second: 3), squad, card_names: squad }
   expect of(Card.write(plan)).cut_text("END\n\n").1 == """
     Child  Minutes  Reentries
     Ana         30          1
@@ -49,6 +50,12 @@ test "each half has a table, with its own widths" {
     Ben           0          0
 
     """
+}
+
+test "the names in the squad have no part in what's printed" {
+  plan = in_halves(plan_of([[0, 1], [1, 2], [3, 1]]), second: 2)
+  with_surnames = Plan { ..plan, squad: plan.squad.map(name => "{name} Walsh") }
+  expect of(Card.write(with_surnames)) == of(Card.write(plan))
 }
 
 test "a name is quoted only if it has to be" {

@@ -8,7 +8,8 @@ pub fn plan_of(lineups: [List<Child>], reentry_limit: Size? = none) -> Plan {
   Plan {
     title: none,
     reentry_limit,
-    squad: ["Ana", "Ben", "Cy", "Dee", "Eli", "Flo"],
+    squad,
+    card_names: squad,
     positions: positions[..lineups[0].size],
     periods: lineups.map(lineup => Period { minutes: 10, lineup }),
   }
@@ -25,4 +26,5 @@ pub fn in_halves(plan: Plan, second: Size, limits: (Size?, Size?) = (none, none)
   }
 }
 
+const squad: List<Text> = ["Ana", "Ben", "Cy", "Dee", "Eli", "Flo"]
 const positions: List<Text> = ["GK", "LB", "RB", "ST"]

@@ -68,7 +68,7 @@ fn half_times(plan: Plan, game: Game) -> List<Remark>? {
 
     lineup = (try game.periods.get(half.from)).lineup
     places = lineup.map((position, name) => "{name} at {position}")
-    bench = plan.squad.filter(name => not is_on(lineup, name))
+    bench = plan.card_names.filter(name => not is_on(lineup, name))
     period = half.from + 1
     remarks.push(Remark { period, line: "  # Half {n + 1} lineup: {places.join(", ")}" })
     if not bench.is_empty() {
@@ -151,11 +151,14 @@ fn planned_game(plan: Plan) -> Game {
   var game = Game { periods: [], tallies: Map() }
   for period in plan.periods {
     var lineup = Map<Text, Text>()
-    for position, child in period.lineup { lineup[plan.positions[position]] = plan.squad[child] }
+    for position, child in period.lineup {
+      lineup[plan.positions[position]] = plan.card_names[child]
+    }
+
     game.periods.push(NamedPeriod { minutes: period.minutes, lineup })
   }
 
-  for child, name in plan.squad {
+  for child, name in plan.card_names {
     game.tallies[name] = Tally {
       minutes: plan.minutes(child, plan.whole()),
       reentries: plan.reentries(child, plan.whole()),

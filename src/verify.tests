@@ -56,6 +56,14 @@ fn check_halves_altered(from: Str, to: Str) {
 
 test "a true card with halves passes" { check(halved, printout.of(Card.write(halved))) }
 
+test "a card has to call each child by their name for the card, and not the squad's" {
+  plan = Plan { ..halved, squad: halved.squad.map(name => "{name} Walsh") }
+  check(plan, printout.of(Card.write(plan)))
+
+  in_full = printout.of(Card.write(Plan { ..plan, card_names: plan.squad }))
+  expect check(plan, in_full) fails :periods
+}
+
 test "a wrong figure, name or heading in a half's table is caught" {
   (from, to) = each(
     ("Ana          20          1", "Ana          30          1"),
