@@ -553,6 +553,192 @@ test "a wrong Half row is refused, though the plan is also over the limit" with 
   })
 }
 
+test "the card calls children by their first names, but keeps the title and positions whole"
+    with scenarios {
+  input = """
+    Game,Otters v Herons
+    Names,first
+    Reentries,1
+    Squad,Ana Reyes,Ben Okafor,Dee Walsh,Oz Hart,Maximilian Ito
+    Minutes,12.5,12.5,10
+    GK,Ana Reyes,Ana Reyes,Ben Okafor
+    Left back,Ben Okafor,Ben Okafor,Maximilian Ito
+    LM,Dee Walsh,Oz Hart,Oz Hart
+    """
+  stdout = """
+    GAME "Otters v Herons"
+
+    PERIOD 1 FROM 0 TO 12.5
+      START Ana AT GK
+      START Ben AT "Left back"
+      START Dee AT LM
+      BENCH Oz Maximilian
+
+    PERIOD 2 FROM 12.5 TO 25
+      REPLACE Dee WITH Oz  # Oz to LM
+
+    PERIOD 3 FROM 25 TO 35
+      SWAP GK AND "Left back"      # Ben to GK
+      REPLACE Ana WITH Maximilian  # Maximilian to Left back
+
+    END
+
+    Child       Minutes  Reentries
+    Ana              25          0
+    Ben              35          0
+    Dee            12.5          0
+    Oz             22.5          0
+    Maximilian       10          0
+
+    """
+  with_tool(() => { expect run_command("", input) == CommandResult { stdout } })
+}
+
+test "first names are used at half time and in each half's table" with scenarios {
+  input = """
+    Squad;Ana Reyes;Ben Okafor;Zoë Klein;Cy Tran
+    Half;1;;2;
+    Half reentries;0
+    Minutes;10;10;10;10
+    GK;Ana Reyes;ana reyes;Cy Tran;Cy Tran
+    ST;Ben Okafor;ZOË KLEIN;Ben Okafor;Ana Reyes
+    Sub 1;Cy Tran;Ben Okafor
+    NAMES;First
+    """
+  stdout = """
+    PERIOD 1 FROM 0 TO 10
+      START Ana AT GK
+      START Ben AT ST
+      BENCH Zoë Cy
+
+    PERIOD 2 FROM 10 TO 20
+      REPLACE Ben WITH Zoë  # Zoë to ST
+
+    PERIOD 3 FROM 20 TO 30
+      REPLACE Ana WITH Cy   # Cy to GK
+      REPLACE Zoë WITH Ben  # Ben to ST
+      # Half 2 lineup: Cy at GK, Ben at ST
+      # Half 2 bench: Ana, Zoë
+
+    PERIOD 4 FROM 30 TO 40
+      REPLACE Ben WITH Ana  # Ana to ST
+
+    END
+
+    Child  Minutes  Reentries
+    Ana         30          1
+    Ben         20          1
+    Zoë         10          0
+    Cy          20          0
+
+    Half 1  Minutes  Reentries
+    Ana          20          0
+    Ben          10          0
+    Zoë          10          0
+    Cy            0          0
+
+    Half 2  Minutes  Reentries
+    Ana          10          0
+    Ben          10          0
+    Zoë           0          0
+    Cy           20          0
+
+    """
+  with_tool(() => { expect run_command("", input) == CommandResult { stdout } })
+}
+
+test "a first name ends at the first space, unless the name has a comma" with scenarios {
+  input = """
+    Names,first
+    Reentries,unlimited
+    Squad,Ana de la Cruz,Mary-Jo Park,"Reyes, Eli",Zoë,#9 Smith
+    Minutes,20,20
+    GK,Ana de la Cruz,"Reyes, Eli"
+    ST,Mary-Jo Park,#9 Smith
+    """
+  stdout = """
+    PERIOD 1 FROM 0 TO 20
+      START Ana AT GK
+      START Mary-Jo AT ST
+      BENCH "Reyes, Eli" Zoë "#9"
+
+    PERIOD 2 FROM 20 TO 40
+      REPLACE Ana WITH "Reyes, Eli"  # Reyes, Eli to GK
+      REPLACE Mary-Jo WITH "#9"      # #9 to ST
+
+    END
+
+    Child       Minutes  Reentries
+    Ana              20          0
+    Mary-Jo          20          0
+    Reyes, Eli       20          0
+    Zoë               0          0
+    #9               20          0
+
+    """
+  with_tool(() => { expect run_command("", input) == CommandResult { stdout } })
+}
+
+test "full names are the same as no Names row" with scenarios {
+  input = each("Names,full\n", "")
+    + "Reentries,0\nSquad,Dee Walsh,Oz Hart\nMinutes,10,10\n"
+    + "LM,Dee Walsh,Oz Hart\n"
+  stdout = """
+    PERIOD 1 FROM 0 TO 10
+      START "Dee Walsh" AT LM
+      BENCH "Oz Hart"
+
+    PERIOD 2 FROM 10 TO 20
+      REPLACE "Dee Walsh" WITH "Oz Hart"  # Oz Hart to LM
+
+    END
+
+    Child      Minutes  Reentries
+    Dee Walsh       10          0
+    Oz Hart         10          0
+
+    """
+  with_tool(() => { expect run_command("", input) == CommandResult { stdout } })
+}
+
+// A game of two periods for Dee and Oz, in which `rows` begin on line 5.
+fn run_first_names(rows: Str) -> CommandResult {
+  input = "Names,first\nReentries,0\nSquad,Dee Walsh,Oz Hart\nMinutes,10,10\n{rows}\n"
+  run_command("", input)
+}
+
+test "with first names, rows still need whole names, and messages give them" with scenarios {
+  input = """
+    Names,first
+    Reentries,0
+    Squad,Dee Walsh,Oz Hart
+    Minutes,10,10,10
+    LM,Dee Walsh,Oz Hart,Dee Walsh
+    """
+  with_tool(() => {
+    expect run_command("", input) == CommandResult {
+      exit_code: 1,
+      stderr: "subcard: Dee Walsh would reenter 1 time, and the limit is 0 (period 3)\n",
+    }
+
+    expect run_first_names("LM,Dee Walsh,Oz") == unread("line 5: Oz isn't in the squad")
+    expect run_first_names("LM,Dee Walsh,Oz Hart\nBench,Oz")
+      == unread("line 6: Oz isn't in the squad")
+    expect run_first_names("LM,Dee Walsh,Oz Hart\nBench,Dee Walsh")
+      == unread("line 6: Dee Walsh is both at LM and on the bench in period 1")
+  })
+}
+
+test "a wrong or second Names row is refused, even if the plan is over the limit" with scenarios {
+  input = "Reentries,0\nSquad,Dee Walsh,Oz Hart\nNames,short\nMinutes,10,10\nLM,Dee Walsh,Oz Hart\n"
+  with_tool(() => {
+    expect run_command("", input) == unread(`line 3: expected "first" or "full", but found short`)
+    expect run_first_names("LM,Dee Walsh,Oz Hart\nNames,first")
+      == unread("line 6: there's already a row for Names")
+    expect run_turns(0, "Names") == unread("line 5: Names takes one value")
+  })
+}
+
 test "nothing is printed if the reader disagrees"
     with Env = FakeEnv.new(),
       Fs, Disk = FakeDisk.new(),

@@ -11,6 +11,7 @@ table Heading    | label: Str       | key: Str {
   players        | "Players"        | "players"
   reentries      | "Reentries"      | "reentries"
   squad          | "Squad"          | "squad"
+  names          | "Names"          | "names"
   period         | "Period"         | "period"
   half           | "Half"           | "half"
   half_reentries | "Half reentries" | "half reentries"
@@ -117,6 +118,7 @@ pub fn parse(text: Str) -> Plan {
   reentry_limit = read_game_limit(sheet)
   squad = sheet.row(:squad)
   children = index_squad(squad)
+  card_names = read_card_names(sheet, squad.values)
   lengths = read_lengths(sheet.row(:minutes))
   var halves = if sheet.find(:half) is some(row) { read_halves(row, lengths.size) } else { [] }
   if sheet.find(:half_reentries) is some(row) { limit_halves(edit halves, row) }
@@ -138,16 +140,7 @@ pub fn parse(text: Str) -> Plan {
     every child in period.lineup { child < squad.values.size }
   }
 
-  plan = Plan {
-    title,
-    reentry_limit,
-    squad: squad.values,
-    card_names: squad.values,
-    positions,
-    periods,
-    halves,
-  }
-
+  plan = Plan { title, reentry_limit, squad: squad.values, card_names, positions, periods, halves }
   for row in sheet.rows {
     if row.is_bench() { check_bench(row, plan, children) }
   }
@@ -171,6 +164,7 @@ spec fn may_lack(plan: Plan, heading: Heading, rows: [Row]) -> Bool {
   match heading {
     :game => plan.title is none
     :players | :period => true
+    :names => plan.card_names == plan.squad
     :half => plan.halves.is_empty()
     :reentries => plan.reentry_limit is none and rows.any(row => row.has_heading(:half_reentries))
     :half_reentries => plan.halves.all(half => half.reentry_limit is none)
@@ -189,6 +183,12 @@ spec fn has_values(plan: Plan, heading: Heading, values: [Text]) -> Bool {
         unicode.equals_no_case(word, "unlimited")
       }
     :squad => plan.squad == values
+    :names => values is [word]
+      and if unicode.equals_no_case(word, "full") {
+        plan.card_names == plan.squad
+      } else {
+        unicode.equals_no_case(word, "first") and plan.card_names == plan.squad.map(first_name)
+      }
     :period => true  // It only names the columns.
     :half => values.size <= plan.periods.size and has_halves(plan.halves, values)
     :half_reentries => has_half_limits(plan.halves, values)
@@ -398,6 +398,20 @@ fn index_squad(row: Row) -> Map<Text, Child> {
   }
 
   children
+}
+
+fn read_card_names(sheet: Sheet, squad: [Text]) -> List<Text> {
+  row = sheet.find(:names) else return squad
+  word = row.only_value()
+  if unicode.equals_no_case(word, "full") { return squad }
+  if unicode.equals_no_case(word, "first") { return squad.map(first_name) }
+  fail row.mistake("expected \"first\" or \"full\", but found {word}")
+}
+
+// A name with a comma may begin with the surname, as "Reyes, Eli" does, so it stays whole.
+fn first_name(name: Str) -> Text {
+  (first, _) = name.cut(' ')
+  if name.has(',') or trimmed(first).is_empty() { name } else { first }
 }
 
 fn read_lengths(row: Row) -> List<Minutes> {

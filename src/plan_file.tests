@@ -244,6 +244,8 @@ test "any other label makes a position" {
     "Left half",
     "Half 1",
     "half_reentries",
+    "Name",
+    "Names 1",
   )
   expect parse("{sample}\n{label},Zoë,Ana").positions == ["GK", "ST", label]
 }
@@ -374,6 +376,52 @@ test "Reentries may be left out only beside Half reentries" {
   expect mistake_after("Reentries,1", "Half,1") == "the plan has no Reentries row"
   expect mistake_after("Reentries,1", "Reentries\nHalf,1\nHalf reentries,0")
     == "2: Reentries takes one value"
+}
+
+// What the card calls this squad's children, in a plan whose first line is `row`.
+fn card_names(squad: [Text], row: Str = "Names,first") -> List<Text> {
+  cells = squad.map(name => drawn.quoted(name))
+  parse("{row}\nReentries,0\nSquad,{cells.join(",")}\nMinutes,10\nGK,{cells[0]}").card_names
+}
+
+test "a Names row and its value may be in any case" {
+  label = each("Names", "NAMES", "na\u{200b}mes")
+  expect card_names(["Dee Walsh"], "{label},{each("first", "FIRST", " First ,,")}") == ["Dee"]
+  expect card_names(["Dee Walsh"], "{label},{each("full", "Full")}") == ["Dee Walsh"]
+}
+
+test "any other Names row is refused" {
+  word = each("short", "last", "first name", "1", "Ana")
+  expect mistake_after("GK", "Names,{word}\nGK")
+    == "5: expected \"first\" or \"full\", but found {word}"
+  expect mistake_after("GK", "Names{each("", ",,", ",first,first", ",Zoë,Ana")}\nGK")
+    == "5: Names takes one value"
+  expect mistake_after("GK", "Names,,first\nGK") == "5: column 2 is empty"
+  expect mistake_after("GK", "Names,full\nnames,full\nGK") == "6: there's already a row for names"
+}
+
+test "a first name ends at the first ordinary space" {
+  (name, first): (Text, Text) = each(
+    ("Mary Jo Park", "Mary"),
+    ("  Ana  Reyes", "Ana"),
+    ("Mary\u{a0}Jo Park", "Mary\u{a0}Jo"),
+    ("A\u{200b}na Reyes", "A\u{200b}na"),
+    (`"JJ" Hart`, `"JJ"`),
+  )
+
+  expect card_names([name]) == [first]
+}
+
+test "a name stays whole if it has a comma, no ordinary space, or nothing to see before one" {
+  name: Text = each(
+    "Reyes, Eli",
+    "Eli Reyes, Jr",
+    "de la Cruz,Ana",
+    "Zoë",
+    "李\u{3000}明",
+    "\u{200b} Ana Reyes",
+  )
+  expect card_names([name]) == [name]
 }
 
 test "a limit has to be a count" {
