@@ -679,6 +679,38 @@ test "a first name ends at the first space, unless the name has a comma" with sc
   with_tool(() => { expect run_command("", input) == CommandResult { stdout } })
 }
 
+test "children who share a first name keep their whole names, and the rest don't" with scenarios {
+  input = """
+    Names,first
+    Reentries,0
+    Squad,Sam Lee,Dee Walsh,Sam Park,Oz Hart,Oz
+    Minutes,10,15
+    GK,Sam Lee,Sam Park
+    LM,Dee Walsh,Oz Hart
+    """
+  stdout = """
+    PERIOD 1 FROM 0 TO 10
+      START "Sam Lee" AT GK
+      START Dee AT LM
+      BENCH "Sam Park" "Oz Hart" Oz
+
+    PERIOD 2 FROM 10 TO 25
+      REPLACE "Sam Lee" WITH "Sam Park"  # Sam Park to GK
+      REPLACE Dee WITH "Oz Hart"         # Oz Hart to LM
+
+    END
+
+    Child     Minutes  Reentries
+    Sam Lee        10          0
+    Dee            10          0
+    Sam Park       15          0
+    Oz Hart        15          0
+    Oz              0          0
+
+    """
+  with_tool(() => { expect run_command("", input) == CommandResult { stdout } })
+}
+
 test "full names are the same as no Names row" with scenarios {
   input = each("Names,full\n", "")
     + "Reentries,0\nSquad,Dee Walsh,Oz Hart\nMinutes,10,10\n"

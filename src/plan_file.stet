@@ -187,7 +187,7 @@ spec fn has_values(plan: Plan, heading: Heading, values: [Text]) -> Bool {
       and if unicode.equals_no_case(word, "full") {
         plan.card_names == plan.squad
       } else {
-        unicode.equals_no_case(word, "first") and plan.card_names == plan.squad.map(first_name)
+        unicode.equals_no_case(word, "first") and plan.card_names == shortened(plan.squad)
       }
     :period => true  // It only names the columns.
     :half => values.size <= plan.periods.size and has_halves(plan.halves, values)
@@ -404,8 +404,20 @@ fn read_card_names(sheet: Sheet, squad: [Text]) -> List<Text> {
   row = sheet.find(:names) else return squad
   word = row.only_value()
   if unicode.equals_no_case(word, "full") { return squad }
-  if unicode.equals_no_case(word, "first") { return squad.map(first_name) }
+  if unicode.equals_no_case(word, "first") { return shortened(squad) }
   fail row.mistake("expected \"first\" or \"full\", but found {word}")
+}
+
+// Children who share a first name keep their whole names. Otherwise neither the league's reader nor
+// anyone on the touchline could tell which of them is meant.
+fn shortened(squad: [Text]) -> List<Text> {
+  var seen = Set<Text>(), repeated = Set<Text>()
+  for name in squad {
+    key = key_of(first_name(name))
+    if not seen.add(key) { _ = repeated.add(key) }
+  }
+
+  squad.map(name => if repeated.has(key_of(first_name(name))) { name } else { first_name(name) })
 }
 
 // A name with a comma may begin with the surname, as "Reyes, Eli" does, so it stays whole.

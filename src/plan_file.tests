@@ -424,6 +424,18 @@ test "a name stays whole if it has a comma, no ordinary space, or nothing to see
   expect card_names([name]) == [name]
 }
 
+test "children keep their whole names if their first names match, as names do" {
+  other: Text =
+    each("Zoë Park", "Zoë", "ZOË Park", "Zoe\u{308} Park", "Zoë\u{200b} Park", "Zoë  Lee")
+  expect card_names(["Zoë Lee", "Oz Hart", other]) == ["Zoë Lee", "Oz", other]
+  expect card_names([other, "Zoë Lee", "Zoë Ito"]) == [other, "Zoë Lee", "Zoë Ito"]
+}
+
+test "first names that are only alike are still used" {
+  expect card_names(["Zoë Lee", "Zoe Lee", "Zo Lee", "Zoë-Ann Lee", "Zoë Lee, Jr", "Lee Zoë"])
+    == ["Zoë", "Zoe", "Zo", "Zoë-Ann", "Zoë Lee, Jr", "Lee"]
+}
+
 test "a limit has to be a count" {
   word = each("-1", "1.5", "none", "9223372036854775807", "99999999999999999999")
   expect mistake_after("Reentries,1", "Reentries,{word}")
