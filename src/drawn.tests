@@ -10,6 +10,7 @@ pub data Game {
   title: Text?,
   limit: Int?,
   squad: List<Text>,
+  uses_first_names: Bool,
   positions: List<Text>,
   lengths: List<Int>,  // In hundredths of a minute.
   lineups: List<List<Text>>,
@@ -18,7 +19,8 @@ pub data Game {
 }
 
 // Some are nearly alike, some need quotes, and some look like a heading, a keyword or a number.
-// One is spelled with a character that can't be seen, which a card has to keep.
+// One is spelled with a character that can't be seen, which a card has to keep. Several share a
+// first name.
 const names: List<Text> = [
   "An",
   "Ana",
@@ -43,6 +45,13 @@ const names: List<Text> = [
   "GK",
   "Sub",
   "Half 1",
+  "Ana de la Cruz",
+  "ZOË Klein",
+  "Sam Park",
+  "Lee Hart",
+  "Jo Walsh, Jr",
+  "END Ito",
+  "#10 Smith",
 ]
 
 const places: List<Text> = [
@@ -99,6 +108,7 @@ pub fn game(edit rng: random.Rng, team_size: TeamSize, period_count: PeriodCount
     title: if rng.below(2) == 0 { none } else { "Otters, away" },
     limit: any_limit(edit rng, 4),
     squad,
+    uses_first_names: rng.below(2) == 0,
     positions: some_of(edit rng, places, team_size),
     lengths,
     lineups,
@@ -152,6 +162,7 @@ pub fn Game.rows_without_players(self, edit rng: random.Rng) -> List<List<Text>>
   others.append(@limit_rows(edit rng))
   if @title is some(title) { others.push([retyped(edit rng, "Game"), title]) }
   if rng.below(4) == 0 { others.push([retyped(edit rng, "Game")]) }
+  if @uses_first_names or rng.below(2) == 0 { others.push(@names_row(edit rng)) }
   if rng.below(2) == 0 { others.push(@period_row(edit rng)) }
   if not @halves.is_empty() { others.push(@half_row(edit rng)) }
   for _ in 0..rng.below(3) { others.push([retyped(edit rng, "")]) }
@@ -178,6 +189,10 @@ fn Game.limit_rows(self, edit rng: random.Rng) -> List<List<Text>> {
 
 fn limit_cell(edit rng: random.Rng, limit: Int?) -> Text {
   if limit is some(count) { "{count}" } else { recased(edit rng, "unlimited") }
+}
+
+fn Game.names_row(self, edit rng: random.Rng) -> List<Text> {
+  [retyped(edit rng, "Names"), recased(edit rng, if @uses_first_names { "first" } else { "full" })]
 }
 
 // It may have any number of cells, and some are spelled like a child's name.

@@ -813,10 +813,32 @@ test "every line of a card or a refusal matches a plain model" (
     outcome = run_command("", input)
     if model.refusals(game).is_empty() {
       expect outcome.exit_code == 0 and outcome.stderr == ""
-      model.expect_card(game, outcome.stdout)
+      model.expect_card(model.as_called(game), outcome.stdout)
     } else {
       expect outcome == CommandResult { exit_code: 1, stderr: model.refusals(game) }
     }
+  })
+}
+
+test "a Names row gives just the card that retyping the sheet would" (
+  seed: u64,
+  size: TeamSize,
+  count: PeriodCount,
+) with scenarios {
+  var rng = random.new(seed)
+  limited = drawn.game(edit rng, size, count)
+  game = drawn.Game {
+    ..limited,
+    uses_first_names: true,
+    limit: none,
+    half_limits: List.filled(limited.half_limits.size, none),
+  }
+
+  input = game.typed(edit rng)
+  retyped = model.as_called(game).typed(edit rng)
+  with_tool(() => {
+    outcome = run_command("", input)
+    expect outcome.exit_code == 0 and outcome == run_command("", input: retyped)
   })
 }
 

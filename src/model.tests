@@ -1,5 +1,6 @@
 // A plain model of the command, which knows a game only as it was drawn, and never reads its CSV.
 import csv
+import unicode
 import ./drawn { Game }
 
 // 0 stands for the whole game, and any other number for that half.
@@ -32,6 +33,26 @@ fn refusal(game: Game, part: Int, name: Str) -> Text? {
   half = if part == 0 { "" } else { " in half {part}" }
   "subcard: {name} would reenter {periods.size} time{plural}{half}, and the limit is {limit}"
     + " (period{plural} {periods.join(", ")})\n"
+}
+
+fn first_name(name: Str) -> Str {
+  if name.contains(",") { name } else { name.split_text(" ")[0] }
+}
+
+fn called(game: Game, name: Str) -> Text {
+  first = first_name(name)
+  namesakes = game.squad.count(other => unicode.equals_no_case(first_name(other), first))
+  if game.uses_first_names and namesakes == 1 { first } else { name }
+}
+
+// The game as it would be if the coach had typed each name as the card is to print it.
+pub fn as_called(game: Game) -> Game {
+  Game {
+    ..game,
+    uses_first_names: false,
+    squad: game.squad.map(name => called(game, name)),
+    lineups: game.lineups.map(lineup => lineup.map(name => called(game, name))),
+  }
 }
 
 fn totals(game: Game, part: Int) -> List<Text> {

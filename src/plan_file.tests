@@ -1,5 +1,6 @@
 import random
 import ./drawn { PeriodCount, TeamSize }
+import ./model
 
 const sample = """
   Game,Otters v Herons
@@ -47,7 +48,9 @@ test "a drawn game is read exactly, however it's typed" (
   var rng = random.new(seed)
   game = drawn.game(edit rng, size, count)
   plan = parse(game.typed(edit rng))
+  expect plan.card_names == model.as_called(game).squad
   expect game == drawn.Game {
+    ..game,
     title: plan.title,
     limit: plan.reentry_limit.map(limit => Int(limit)),
     squad: plan.squad,

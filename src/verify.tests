@@ -1,5 +1,6 @@
 // These tests call the real Python module.
 import ./card { Card }
+import ./drawn
 import ./plan_file
 import ./printout
 import ./samples { in_halves, plan_of }
@@ -111,8 +112,22 @@ test "any name that a plan accepts reaches the reader intact" (text: Text, char:
   cell = `"` + name.replace(`"`, `""`) + `"`
   source = "Game,{cell}\nReentries,1\nSquad,{cell},Ben,Cy\nMinutes,1,2,3\n"
     + each("", "Half,1,2,3\n")
+    + each("", "Names,first\n")
     + "{cell},Cy,Ben,Cy\nST,Ben,{cell},Ben"
   plan = plan_file.parse(source) catch _ { return }
+  check(plan, printout.of(Card.write(plan)))
+}
+
+test "any two children can be told apart on a card with first names" (a: Text, b: Text) {
+  first = each(a, "Sam", "END", "PERIOD", "#", `"`, "\u{200b}", "Sam\u{a0}")
+  squad: List<Text> = ["{first} Lee", each(b, first, "{first} {b}", "{first}{b} Lee")]
+  cells = squad.map(name => drawn.quoted(name)).join(",")
+  source = "Names,first\nReentries,0\nHalf,1,2\nMinutes,1,2\nSquad,{cells}\nGK,{cells}"
+  plan = plan_file.parse(source) catch _ {
+    expect plan_file.parse(source.trim_prefix("Names,first")) fails plan_file.Mistake { .. }
+    return
+  }
+
   check(plan, printout.of(Card.write(plan)))
 }
 

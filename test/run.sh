@@ -93,3 +93,15 @@ test ! -s card
 periods=$(seq -s ', ' 2511 20 5000)
 line="c0 would reenter 125 times in half 2, and the limit is 124 (periods $periods)"
 test "$(sed -n 2p refusal)" = "subcard: $line"
+
+# With surnames and first names, the card is that of the sheet without either.
+{ echo Names,first; rotation 250 | sed -E 's/,c[0-9]+/& de la Cruz/g'; } | "$PROGRAM" > card
+cmp expected card
+
+# In a squad of 20,000, just the two who share a first name keep their whole names.
+{
+  printf 'Names,first\nReentries,0\nMinutes,1\nGK,c1 Lee\nSquad,c7 Park,'
+  seq -s , -f 'c%g Lee' 19999
+} | "$PROGRAM" > card
+test "$(grep -cE '^c[0-9]+ +[01] +0$' card)" = 19998
+test "$(grep -cE '^c7 (Lee|Park) +0 +0$' card)" = 2
