@@ -113,6 +113,9 @@ pub fn parse(text: Str) -> Plan {
   // A name can mean only one child.
   claim if succeeds { result.squad.all_distinct(name => key_of(name)) }
 
+  // The card never calls two children the same.
+  claim if succeeds { result.card_names.all_distinct(name => name) }
+
   sheet = read_sheet(text)
   title = sheet.find(:game).map(row => row.only_value())
   reentry_limit = read_game_limit(sheet)
@@ -187,13 +190,26 @@ spec fn has_values(plan: Plan, heading: Heading, values: [Text]) -> Bool {
       and if unicode.equals_no_case(word, "full") {
         plan.card_names == plan.squad
       } else {
-        unicode.equals_no_case(word, "first") and plan.card_names == shortened(plan.squad)
+        unicode.equals_no_case(word, "first") and are_shortened(plan.card_names, plan.squad)
       }
     :period => true  // It only names the columns.
     :half => values.size <= plan.periods.size and has_halves(plan.halves, values)
     :half_reentries => has_half_limits(plan.halves, values)
     :minutes => plan.periods.size == values.size
       and every n, word in values { read_minutes(word) == plan.periods[n].minutes }
+  }
+}
+
+// Each child has their first name, unless that's another child's too.
+spec fn are_shortened(names: [Text], squad: [Text]) -> Bool {
+  names.size == squad.size and every child, name in squad {
+    names[child] == if has_namesake(squad, child) { name } else { first_name(name) }
+  }
+}
+
+spec fn has_namesake(squad: [Text], child: Int) -> Bool {
+  squad.get(child) is some(own) and any other, name in squad {
+    other != child and key_of(first_name(name)) == key_of(first_name(own))
   }
 }
 
@@ -411,17 +427,39 @@ fn read_card_names(sheet: Sheet, squad: [Text]) -> List<Text> {
 // Children who share a first name keep their whole names. Otherwise neither the league's reader nor
 // anyone on the touchline could tell which of them is meant.
 fn shortened(squad: [Text]) -> List<Text> {
-  var seen = Set<Text>(), repeated = Set<Text>()
-  for name in squad {
-    key = key_of(first_name(name))
-    if not seen.add(key) { _ = repeated.add(key) }
+  claim never panics
+  claim are_shortened(result, squad)
+  claim if squad.all_distinct(name => key_of(name)) { result.all_distinct(name => name) }
+
+  var names = List<Text>(), owners = Map<Text, Child>()
+  for child, name in squad {
+    invariant are_shortened(names, squad[..child])
+    invariant every earlier in 0..child { owners.has(key_of(first_name(squad[earlier]))) }
+    invariant every key, owner in owners {
+      owner < child and key_of(first_name(squad[owner])) == key
+    }
+
+    first = first_name(name)
+    key = key_of(first)
+    if owners.get(key) is some(owner) {
+      names[owner] = squad[owner]
+      names.push(name)
+    } else {
+      owners[key] = child
+      names.push(first)
+    }
   }
 
-  squad.map(name => if repeated.has(key_of(first_name(name))) { name } else { first_name(name) })
+  names
 }
 
 // A name with a comma may begin with the surname, as "Reyes, Eli" does, so it stays whole.
 fn first_name(name: Str) -> Text {
+  claim never panics
+  claim result == name or ((result.bytes + [' ']).is_prefix_of(name.bytes) and not result.has(' '))
+  claim (result == name)
+    == (name.has(',') or not name.has(' ') or trimmed(name.cut(' ').0).is_empty())
+
   (first, _) = name.cut(' ')
   if name.has(',') or trimmed(first).is_empty() { name } else { first }
 }
