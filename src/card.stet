@@ -170,10 +170,6 @@ fn find_breaches(plan: Plan) -> List<Breach> {
   spans = plan.spans()
   var breaches = List<Breach>()
   for child in 0..plan.squad.size {
-    invariant every earlier in 0..child {
-      every span in spans { is_listed_if_over(breaches, plan, earlier, span) }
-    }
-
     for n, span in spans {
       invariant every breach in breaches {
         is_real(breach, plan) and comes_before(breach, child, n)
@@ -184,6 +180,7 @@ fn find_breaches(plan: Plan) -> List<Breach> {
         every other in spans { is_listed_if_over(breaches, plan, earlier, other) }
       }
 
+      // This child's breaches in the spans so far are listed too.
       invariant every done in 0..n { is_listed_if_over(breaches, plan, child, spans[done]) }
 
       if span.reentry_limit is some(limit) and plan.reentries(child, span) > limit {
