@@ -45,8 +45,28 @@ The instructions are followed in order, and the remarks are what to call out. To
 | Exit code | Meaning |
 |-|-|
 | 1 | The plan breaks a reentry limit, as in `Cy would reenter 1 time, and the limit is 0 (period 3)` |
-| 2 | The plan or the command line can't be read, a Players, Half, Half reentries or bench row is wrong, or main.foreign is missing |
+| 2 | The plan or the command line can't be read, a Players, Names, Half, Half reentries or bench row is wrong, or main.foreign is missing |
 | 3 | The old reader disagreed, so nothing was printed, or the output couldn't be written |
+
+## First names
+If the squad has surnames, add this row anywhere:
+
+    Names,  first
+
+`REPLACE "Dee Walsh" WITH "Oz Hart"  # Oz Hart to LM` then becomes `REPLACE Dee WITH Oz  # Oz to LM`, and
+the lineups, benches and tables of minutes use first names too. The title and the positions stay whole.
+`Names, full` is the same as no Names row, and either value may be in any case. No value, another value,
+several values or a second Names row exits with 2, and gives the row's line. **A position can no longer
+be called `Names`.**
+
+A first name is the name as the Squad row spells it, up to its first ordinary space. So `Ana de la Cruz`
+becomes `Ana` and `Mary-Jo Park` becomes `Mary-Jo`, but **`Mary Jo Park` becomes `Mary`.** A name with no
+such space stays whole, and so does one with a comma, such as `Reyes, Eli`.
+
+**Children who share a first name keep their whole names,** so that the card can tell them apart. With
+`Sam Lee`, `Sam Park` and `Oz Hart` in the squad, it has `"Sam Lee"`, `"Sam Park"` and `Oz`.
+
+Position rows and bench rows still need the whole name, and refusals and other messages give it.
 
 ## Halves
 For a league that says "no reentry in the first half, and one in the second", add two rows anywhere:
@@ -121,6 +141,9 @@ card or the reentry refusal is that of the same plan without its bench rows.
   its rows give. Each child in a position's row is in that position, in that column's period.
 - With a Half row, each period is in just one half, and a number in that row is its period's half.
 - If an accepted plan has a Players row, every period has just that many children on the field.
+- With `Names, first`, the name that's chosen for the card is the child's first name, or the whole name
+  just where another child has that first name too. Without it, it's the whole name. No two children get
+  the same one.
 - A bench row or a Period row makes no position, so it has no part in the minutes or the reentries.
 - In a plan that's accepted, each name in a bench row is that of a child in the squad, and its column
   is a period in which that child doesn't play.
@@ -140,8 +163,8 @@ card or the reentry refusal is that of the same plan without its bench rows.
 
 **Proved of the command,** once it has read a plan:
 - It exits with 1 exactly when a child is over the game's limit or a half's. It then prints no card.
-  Its refusal has a line for each child and each limit broken, which gives the child, the number of
-  reentries and any half, and it has no other line.
+  Its refusal has a line for each child and each limit broken, which gives the child's whole name, the
+  number of reentries and any half, and it has no other line.
 - Any other plan's card is sent to standard output, unless the check below fails or Python crashes.
   It exits with 0 exactly when that has been written.
 - Parsing a plan, working out its card and turning that into text never panic.
@@ -150,7 +173,8 @@ card or the reentry refusal is that of the same plan without its bench rows.
 the plan's lineups, period lengths, minutes and reentries. The table of minutes is read back from that
 text too, and has to show what the old reader counted. That reader knows nothing of halves, so each
 half's table, and the lineup and bench at half time, are compared with what's worked out from the periods
-and lineups that it found. It's proved that no card is printed without passing all these checks.
+and lineups that it found. These checks go by the names that were chosen for the card. It's proved
+that no card is printed without passing all these checks.
 
 **Only tested,** mostly on random games of 1 to 11 positions that are typed in many ways, with every
 line of the output compared with a plain model:
@@ -158,10 +182,12 @@ line of the output compared with a plain model:
   answer with commas, semicolons or tabs. A cell such as `Squad, left` has to be in quotes for that.
 - Which cells are empty, skipping a Game row with no title, which spellings are the same name or
   heading, and the value of minutes that have a decimal comma.
-- That a good plan is accepted, with or without Players, Period, Half, Half reentries and bench rows,
-  and that a wrong Players row exits with 2, giving its line, both numbers and the positions.
+- That a good plan is accepted, with or without Players, Names, Period, Half, Half reentries and bench
+  rows, and that a wrong Players row exits with 2, giving its line, both numbers and the positions.
 - That a wrong Half or Half reentries row exits with 2 and gives its line, and which numbers are so
   large that a half's limit is taken for `unlimited`.
+- That a wrong Names row exits with 2 and gives its line, and that first names give exactly the card
+  that retyping the sheet with them would, with the same instructions in the same order.
 - Which labels make a bench row, and that a wrong name in one exits with 2, giving the line and name.
 - That the text has one line for each instruction, with a remark beside it that names the right
   children and positions. The old reader skips remarks, and wouldn't notice two swaps that cancel out.
