@@ -136,14 +136,20 @@ beyond the last period, or names a child who has a position in that period. The 
 card or the reentry refusal is that of the same plan without its bench rows.
 
 ## How far to trust it
+The proofs and checks hold the card to the plan as it was read. They can't tell that a row has the wrong
+label, or that the file was cut short. A Players row catches some such mistakes, but not a lost limit or
+a last cell that's cut off.
+
 **Proved of reading a plan,** from the point where the file has been split into rows and cells:
 - A plan that's accepted has just the title, limits, squad, period lengths, halves and positions that
   its rows give. Each child in a position's row is in that position, in that column's period.
 - With a Half row, each period is in just one half, and a number in that row is its period's half.
 - If an accepted plan has a Players row, every period has just that many children on the field.
-- With `Names, first`, the name that's chosen for the card is the child's first name, or the whole name
-  just where another child has that first name too. Without it, it's the whole name. No two children get
-  the same one.
+- With `Names, first`, each child's name for the card is their first name, unless they share it with
+  another child. Those who share one keep their whole names, as everyone does without `Names, first`.
+- No two children get exactly the same name for the card, but **two may still answer to the same call.**
+  A name with a comma or no ordinary space counts as one long first name. So `Sam Park` becomes `Sam`
+  even if `Sam Lee, Jr.` or `Lee, Sam` is in the squad.
 - A bench row or a Period row makes no position, so it has no part in the minutes or the reentries.
 - In a plan that's accepted, each name in a bench row is that of a child in the squad, and its column
   is a period in which that child doesn't play.
@@ -157,23 +163,24 @@ card or the reentry refusal is that of the same plan without its bench rows.
   following them gives.
 - Playing, sitting out and playing again within a half always counts as a reentry in it. A single spell
   in a half never does, whatever the child played before.
-- The calls worked out for an instruction are for just the children whom it puts in their planned
-  position. Over a break, each child who moves or comes on is called once, and nobody else is.
-  Writing those calls out as remarks is only tested.
+- At a break, each child who moves or comes on is called out once, at the instruction that puts them in
+  their planned position. Nobody else is called. Writing those calls out as remarks is only tested.
 
 **Proved of the command,** once it has read a plan:
 - It exits with 1 exactly when a child is over the game's limit or a half's. It then prints no card.
   Its refusal has a line for each child and each limit broken, which gives the child's whole name, the
   number of reentries and any half, and it has no other line.
-- Any other plan's card is sent to standard output, unless the check below fails or Python crashes.
-  It exits with 0 exactly when that has been written.
-- Parsing a plan, working out its card and turning that into text never panic.
+- Any other plan's card is sent to standard output, unless a check below fails or Python crashes.
+  It exits with 0 exactly when the card has been written.
+
+It's also proved that parsing a plan, working out its card and laying it out never crash, given enough
+memory. That doesn't cover the checks below. If Python crashes in them, no card is printed, and the exit
+code is 101.
 
 **Checked on every run:** the old reader replays the very text that's to be printed, and has to find
 the plan's lineups, period lengths, minutes and reentries. The table of minutes is read back from that
 text too, and has to show what the old reader counted. That reader knows nothing of halves, so each
-half's table, and the lineup and bench at half time, are compared with what's worked out from the periods
-and lineups that it found. These checks go by the names that were chosen for the card. It's proved
+half's table, lineup and bench are checked against the periods and lineups that it found. It's proved
 that no card is printed without passing all these checks.
 
 **Only tested,** mostly on random games of 1 to 11 positions that are typed in many ways, with every
