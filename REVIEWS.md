@@ -39,3 +39,54 @@ in a message, and there are three gaps for the owner to decide. Below, ` / ` sep
      is refused for Ana's reentry. Without its last line it gets a card that brings her back.
    - A last line of `Minutes,12.5,12.5` that's cut to `Minutes,12.5,1` is accepted, and so is `Anabel`
      cut to `Ana`, if both are in the squad.
+
+## 2027-01-08, a second look at the same code
+There's one bug, in which a row is lost with no warning, and there are two gaps for the owner to decide.
+The bug and the gaps above still stand. Again, ` / ` separates a file's lines.
+
+### Tried, on the built program
+- 6,000 sheets with up to two slips in their quotes, spaces, separators or line ends, against a CSV
+  reader written afresh. The two split the same files, and the same cells got the same output and exit code.
+- Quotes and line breaks at a cell's edges, ditto marks, `sep=;`, a byte-order mark before a quote,
+  names that look alike, Chinese, Hebrew and emoji names, and the largest number of minutes.
+- An empty environment, the C locale, a hostile PYTHONPATH and PYTHONHOME, the program moved or linked,
+  odd file names, a FIFO, slow and non-blocking pipes, too few file descriptors, and 40 runs at once.
+- Four signals, at three moments each. Nothing was printed, and no Python was left running.
+- Rows padded to 16,384 columns, a title of 1 MB, 200,000 bench rows, 30,000 periods, and 2,000 children
+  over 100 halves: under a second each.
+
+### Bug
+1. **A quote that's left open at the end of a Period or Game row swallows the next row, and the plan
+   gets a card.** It takes a second stray quote at the end of that row, so it's likely only in a file
+   that's typed by hand, as with ditto marks.
+   - Input, with a ditto mark in two rows:
+
+         Reentries,0
+         Squad,Ana,Ben,Cy
+         Minutes,10,10
+         Period,First half,"
+         GK,Ana,"
+         ST,Ben,Cy
+
+   - Right answer: exit 2, for line 4. NOTES.md says that a cell can't hold a line break, "even in a
+     Period row, where a quote that's left open could otherwise swallow a position".
+   - Seen: exit 0, and a card with no goalkeeper, which puts Ana on the bench with 0 minutes.
+     Semicolons lose a row in the same way. With tabs it's refused, as it is if any text follows the
+     first quote on its line.
+   - A Players row catches a lost position, but not a lost limit. This exits with 0 and brings Ana back,
+     against rule 12, and without its two quotes it's refused for her reentry in half 1:
+     `Players,1 / Reentries,1 / Squad,Ana,Ben / Minutes,10,10,10 / Half,1 / Period,Q1,Q2," / Half reentries,0" / GK,Ana,Ben,Ana`
+   - A Game row prints the lost row as the title, `GAME GK,Ana,Ben,Ana`, and hides Ana's reentry:
+     `Game," / GK,Ana,Ben,Ana" / Reentries,0 / Squad,Ana,Ben,Cy / Minutes,10,10,10 / ST,Cy,Cy,Cy`
+
+### For the owner to decide
+1. **Should two names in the squad that differ only in their spaces or apostrophes be one child?**
+   `Players,1 / Reentries,0 / Squad,Mary Jo,Ben,Mary Jo / Minutes,10,10,10 / GK,Mary Jo,Ben,Mary Jo`, with
+   a no-break space in the second `Mary Jo` of each row, exits with 0. It hides her reentry, and the table
+   has two rows that look the same, with 10 minutes each. A doubled space does that too, and so does
+   `D'Arcy` beside `D’Arcy`. She has to be in the Squad row twice, as she might be if a coach answered
+   "isn't in the squad" by pasting the name there.
+2. **Should a child who's listed as just `Sam` be allowed beside `Sam Lee`?**
+   `Names,first / Reentries,0 / Squad,Sam Lee,Sam,Oz Hart / Minutes,10,10 / GK,Oz Hart,Sam` gives
+   `REPLACE Oz WITH Sam  # Sam to GK`, with both on the bench. Each keeps their whole name, as README.md
+   says, but either could answer the call. It belongs with the first question of the review above.
