@@ -771,6 +771,28 @@ test "a wrong or second Names row is refused, even if the plan is over the limit
   })
 }
 
+test "ditto marks don't swallow a position or a limit" with scenarios {
+  (input, place): (Text, Text) = each(
+    (
+      "Reentries,0\nSquad,Ana,Ben,Cy\nMinutes,10,10\nPeriod,First half,\"\nGK,Ana,\"\nST,Ben,Cy\n",
+      "line 4: column 3",
+    ),
+    (
+      "Players;1\nReentries;1\nSquad;Ana;Ben\nMinutes;10;10;10\nHalf;1\nPeriod;Q1;Q2;\"\n"
+        + "Half reentries;0\"\nGK;Ana;Ben;Ana\n",
+      "line 6: column 4",
+    ),
+    (
+      "Game,\"\nGK,Ana,Ben,Ana\"\nReentries,0\nSquad,Ana,Ben,Cy\nMinutes,10,10,10\nST,Cy,Cy,Cy\n",
+      "line 1: column 2",
+    ),
+  )
+
+  with_tool(() => {
+    expect run_command("", input) == unread("{place} has a line break or a control character")
+  })
+}
+
 test "nothing is printed if the reader disagrees"
     with Env = FakeEnv.new(),
       Fs, Disk = FakeDisk.new(),
