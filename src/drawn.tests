@@ -267,7 +267,8 @@ fn recased(edit rng: random.Rng, name: Str) -> Text {
 
 fn cell(edit rng: random.Rng, value: Str, separator: Str) -> Text {
   inside = padded(edit rng, value)
-  is_quoted = rng.below(4) == 0 or value.contains(separator) or value.has('"')
+  needs_quotes = value.contains(separator) or value.bytes.any(byte => byte is '"' | '\n' | '\r')
+  is_quoted = rng.below(4) == 0 or needs_quotes
   in_quotes = padded(edit rng, quoted(inside))
   if is_quoted { in_quotes } else { inside }
 }

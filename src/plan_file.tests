@@ -308,6 +308,45 @@ test "a quote that's left open in a Period row doesn't swallow a position" {
     == "5: column 2 has a line break or a control character"
 }
 
+test "a file is never accepted if a cell's quotes span its lines" (
+  seed: u64,
+  size: TeamSize,
+  count: PeriodCount,
+) {
+  var rng = random.new(seed)
+  game = drawn.game(edit rng, size, count)
+  rows = game.rows(edit rng)
+  separator = each(",", ";", "\t")
+  typed = drawn.separated_by(edit rng, rows, separator)
+  lines: List<Text> = typed.lines().map(line => line)
+
+  // Each row in turn opens a quote in a cell of its own, which the end of the next row closes.
+  for n in 1..lines.size {
+    var damaged = copy lines
+    damaged[n - 1] += separator + `"`
+    damaged[n] = damaged[n].replace(`"`, "") + `"`
+    expect mistake_in(damaged.join("\n")) != "accepted"
+  }
+}
+
+test "a line break is refused at either end of any cell, or as a cell of its own" (
+  seed: u64,
+  size: TeamSize,
+  count: PeriodCount,
+) {
+  var rng = random.new(seed)
+  game = drawn.game(edit rng, size, count)
+  var rows = game.rows(edit rng)
+  mark = each("\n", "\r\n", "\r", "\u{b}", "\u{c}", "\u{85}", "\u{2028}", "\u{2029}")
+  n = rng.below(rows.size)
+  column = rng.below(rows[n].size + 2)
+  rows[n].grow_to(column + 1, "")
+  cell = rows[n][column]
+  rows[n][column] = if rng.below(2) == 0 { mark + cell } else { cell + mark }
+  expect mistake_in(drawn.as_csv(edit rng, rows))
+    == "{n + 1}: column {column + 1} has a line break or a control character"
+}
+
 // A game of five periods, in which `rows` begin on line 1.
 fn five_periods(rows: Str) -> Text {
   "{rows}\nReentries,1\nSquad,Ana\nMinutes,5,5,5,5,5\nGK,Ana,Ana,Ana,Ana,Ana"
