@@ -27,6 +27,7 @@
 14. A Names row changes only how children's names are printed. The periods, the substitutions and their
     order, and every number stay as they were.
 15. A plan with `Names, full` gets exactly the output of one with no Names row, which has whole names.
+16. No row of my sheet is ever lost inside another row's cell.
 
 ## Other rules
 - A reentry is each time that a child comes back on after having played and sat out. A substitute's
@@ -67,7 +68,8 @@
   character there, even a no-break space, is refused.
 - Any kind of space counts as one in a bench row's label, such as a no-break space.
 - A cell can't hold a line break, a control character or a mark that changes the text's direction,
-  even in a Period row, where a quote that's left open could otherwise swallow a position.
+  even in a Period row. A line break is refused even at a cell's edge or alone in it, and before any
+  other mistake in its row. Line breaks are LF, CR, VT, FF, U+0085, U+2028 and U+2029.
 - A period lasts more than 0 minutes, given to at most two decimal places. Zeros beyond those are
   allowed after a point, but not after a decimal comma, so `1.000` is 1 and `1,000` is refused.
 - The minutes are listed in the squad's order, including any child who never plays.

@@ -50,6 +50,8 @@ fn trimmed(cell: Str) -> Str {
   }
 }
 
+fn is_line_break(char: Char) -> Bool { char is '\n'..='\r' | '\u{85}' | '\u{2028}' | '\u{2029}' }
+
 type Row { line: Size, label: Text, key: Text, values: List<Text> }
   claim @key == key_of(@label)
 
@@ -310,6 +312,10 @@ fn missing_row(heading: Heading) -> Mistake {
   Mistake { line: none, message: "the plan has no {heading.label} row" }
 }
 
+fn unprintable(line: Size, column: Size) -> Mistake {
+  Mistake { line, message: "column {column + 1} has a line break or a control character" }
+}
+
 fn read_sheet(text: Str) -> Sheet {
   separator = find_separator(text)
   strict = as_strict_csv(text, separator)
@@ -335,6 +341,11 @@ fn next_row(edit reader: csv.Reader) -> Row? {
     has_row = reader.next() catch e { fail csv_mistake(e) }
     if not has_row { return none }
 
+    // A quote that's left open takes in the next row, and trimming would hide the sign of that.
+    if reader.row.find_where(cell => cell.chars.any(is_line_break)) is some(column) {
+      fail unprintable(reader.line, column)
+    }
+
     cells: List<Text> = reader.row.map(cell => trimmed(cell))
     last = cells.find_last_where(cell => not cell.is_empty()) else continue
     label = cells[0]
@@ -344,9 +355,7 @@ fn next_row(edit reader: csv.Reader) -> Row? {
     may_have_gaps = row.is_bench() or row.has_heading(:period) or row.has_heading(:half)
     for column, cell in cells[..last + 1] {
       if cell.is_empty() and not may_have_gaps { fail row.mistake("column {column + 1} is empty") }
-      if cell.chars.any(char => char.is_unsafe_to_print()) {
-        fail row.mistake("column {column + 1} has a line break or a control character")
-      }
+      if cell.chars.any(char => char.is_unsafe_to_print()) { fail unprintable(row.line, column) }
     }
 
     return row
