@@ -793,6 +793,83 @@ test "ditto marks don't swallow a position or a limit" with scenarios {
   })
 }
 
+test "a pasted name is found however it's typed, and is quoted for any space" with scenarios {
+  input = """
+    Reentries,1
+    Squad,Ben,D’Arcy,Mary\u{a0}Jo
+    Minutes,10,10,10
+    Left\u{a0}back,Ben,Mary Jo,mary  jo
+    GK,D'Arcy,D‘Arcy,Ben
+    Bench,Mary Jo,Ben,d'arcy
+    """
+  stdout = """
+    PERIOD 1 FROM 0 TO 10
+      START Ben AT "Left\u{a0}back"
+      START D’Arcy AT GK
+      BENCH "Mary\u{a0}Jo"
+
+    PERIOD 2 FROM 10 TO 20
+      REPLACE Ben WITH "Mary\u{a0}Jo"  # Mary\u{a0}Jo to Left\u{a0}back
+
+    PERIOD 3 FROM 20 TO 30
+      REPLACE D’Arcy WITH Ben  # Ben to GK
+
+    END
+
+    Child    Minutes  Reentries
+    Ben           20          1
+    D’Arcy        20          0
+    Mary\u{a0}Jo       20          0
+
+    """
+  with_tool(() => { expect run_command("", input) == CommandResult { stdout } })
+}
+
+test "another space or apostrophe doesn't hide a reentry" with scenarios {
+  twice = """
+    Players,1
+    Reentries,0
+    Squad,Mary Jo,Ben,Mary\u{a0}Jo
+    Minutes,10,10,10
+    GK,Mary Jo,Ben,Mary\u{a0}Jo
+    """
+  input = "Half  reentries,0\nHalf,1\nSquad,D’Arcy,Ben\nMinutes,10,10,10\nGK,D’Arcy,Ben,D'Arcy\n"
+  stderr = "subcard: D’Arcy would reenter 1 time in half 1, and the limit is 0 (period 3)\n"
+  with_tool(() => {
+    expect run_command("", input: twice) == unread("line 3: Mary\u{a0}Jo is in the squad twice")
+    expect run_command("", input) == CommandResult { exit_code: 1, stderr }
+  })
+}
+
+test "a first name ends at any space, and matches with any apostrophe" with scenarios {
+  input = """
+    Names,first
+    Reentries,0
+    Squad,Dee\u{a0}Walsh,D’Arcy Ames,D'Arcy Bell
+    Minutes,10,10
+    GK,Dee Walsh,Dee Walsh
+    ST,D'Arcy Ames,D’Arcy Bell
+    """
+  stdout = """
+    PERIOD 1 FROM 0 TO 10
+      START Dee AT GK
+      START "D’Arcy Ames" AT ST
+      BENCH "D'Arcy Bell"
+
+    PERIOD 2 FROM 10 TO 20
+      REPLACE "D’Arcy Ames" WITH "D'Arcy Bell"  # D'Arcy Bell to ST
+
+    END
+
+    Child        Minutes  Reentries
+    Dee               20          0
+    D’Arcy Ames       10          0
+    D'Arcy Bell       10          0
+
+    """
+  with_tool(() => { expect run_command("", input) == CommandResult { stdout } })
+}
+
 test "nothing is printed if the reader disagrees"
     with Env = FakeEnv.new(),
       Fs, Disk = FakeDisk.new(),
