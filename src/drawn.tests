@@ -52,11 +52,13 @@ const names: List<Text> = [
   "Jo Walsh, Jr",
   "END Ito",
   "#10 Smith",
+  "O'Neil Ames",
+  "D'Arcy Bell",
 ]
 
 const places: List<Text> = [
   "GK", "LB", "CB", "CB2", "RB", "Left wing", "Mid, left", "MID", "#10", "9", "ST", "AND", "Ana",
-  "Outside back", "Sub 1a", "Off-ball 2", "Mid; right", "Left half", "Half 1",
+  "Outside back", "Sub 1a", "Off-ball 2", "Mid; right", "Left half", "Half 1", "Keeper's right",
 ]
 
 const bench_labels: List<Text> = [
@@ -77,6 +79,29 @@ const invisibles: List<Text> = [
   "\u{fe0f}",
   "\u{feff}",
 ]
+
+// All of Unicode's spaces that can be printed.
+const spaces: List<Text> = [
+  " ",
+  "\u{a0}",
+  "\u{1680}",
+  "\u{2000}",
+  "\u{2001}",
+  "\u{2002}",
+  "\u{2003}",
+  "\u{2004}",
+  "\u{2005}",
+  "\u{2006}",
+  "\u{2007}",
+  "\u{2008}",
+  "\u{2009}",
+  "\u{200a}",
+  "\u{202f}",
+  "\u{205f}",
+  "\u{3000}",
+]
+
+const apostrophes: List<Text> = ["'", "’", "‘"]
 
 pub fn game(edit rng: random.Rng, team_size: TeamSize, period_count: PeriodCount) -> Game {
   squad = some_of(edit rng, names, team_size + rng.below(6))
@@ -249,12 +274,38 @@ pub fn separated_by(edit rng: random.Rng, rows: [List<Text>], separator: Str) ->
 
 // Another spelling that a coach would read as the same name.
 pub fn retyped(edit rng: random.Rng, name: Str) -> Text {
-  var pieces: List<Text> = recased(edit rng, name).char_list().map(char => "{char}")
+  spelling = respaced(edit rng, recased(edit rng, name))
+  var pieces: List<Text> = spelling.char_list().map(char => "{char}")
   for _ in 0..[0, 0, 0, 1, 3][rng.below(5)] {
     pieces.insert(rng.below(pieces.size + 1), one_of(edit rng, invisibles))
   }
 
   pieces.join("")
+}
+
+// Each space may become a run of any spaces, and each apostrophe may be curled.
+pub fn respaced(edit rng: random.Rng, name: Str) -> Text {
+  var text = ""
+  for char in name.chars {
+    match char {
+      ' ' => for _ in 0..[1, 1, 2, 3][rng.below(4)] {
+        text.add(if rng.below(2) == 0 { " " } else { one_of(edit rng, spaces) })
+      }
+      '\'' => text.add(one_of(edit rng, apostrophes))
+      else => text.push_char(char)
+    }
+  }
+
+  text
+}
+
+// The text with a single ordinary space for each run of them, and with straight apostrophes.
+pub fn plain(text: Str) -> Text {
+  var result: Text = text
+  for space in spaces { result = result.replace(space, " ") }
+  for apostrophe in apostrophes { result = result.replace(apostrophe, "'") }
+  while result.contains("  ") { result = result.replace("  ", " ") }
+  result
 }
 
 fn recased(edit rng: random.Rng, name: Str) -> Text {

@@ -941,6 +941,30 @@ test "a Names row gives just the card that retyping the sheet would" (
   })
 }
 
+test "the spaces and apostrophes that a sheet is pasted with change nothing but themselves" (
+  seed: u64,
+  size: TeamSize,
+  count: PeriodCount,
+) with scenarios {
+  var rng = random.new(seed)
+  game = drawn.game(edit rng, size, count)
+  var pasted = copy game
+  for edit name in pasted.squad { name = drawn.respaced(edit rng, name) }
+  for edit position in pasted.positions { position = drawn.respaced(edit rng, position) }
+  if edit pasted.title is some(title) { title = drawn.respaced(edit rng, title) }
+  pasted.lineups = game.lineups.map(lineup => {
+    lineup.map(name => pasted.squad[game.squad.find(name) else panic("it's in the squad")])
+  })
+
+  (input, pasted_input) = (game.typed(edit rng), pasted.typed(edit rng))
+  with_tool(() => {
+    (expected, outcome) = (run_command("", input), run_command("", input: pasted_input))
+    expect outcome.exit_code == expected.exit_code and outcome.exit_code != 2
+    expect drawn.plain(outcome.stdout) == drawn.plain(expected.stdout)
+    expect drawn.plain(outcome.stderr) == drawn.plain(expected.stderr)
+  })
+}
+
 test "one wrong name on any game's bench is refused, with its line" (
   seed: u64,
   size: TeamSize,
