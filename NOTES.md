@@ -1,10 +1,7 @@
 # Notes
 
 ## Open questions
-- **What should the card call two children who share a first name?** The ticket for `Names, first` would
-  make both Sam Lee and Sam Park `Sam`. The league's reader refuses such a card, and nobody could tell
-  which Sam goes on, so rules 1 and 7 can't hold with it. For now those children keep their whole names,
-  and the rest of the squad is shortened. `Sam L` would be narrower, but it isn't a name in the sheet.
+None.
 
 ## Rules that must always hold
 1. Replaying a card gives exactly the lineup that I planned, in every period.
@@ -28,6 +25,7 @@
     order, and every number stay as they were.
 15. A plan with `Names, full` gets exactly the output of one with no Names row, which has whole names.
 16. No row of my sheet is ever lost inside another row's cell.
+17. Names that differ only in their spaces or apostrophes are one child, so they never hide a reentry.
 
 ## Other rules
 - A reentry is each time that a child comes back on after having played and sat out. A substitute's
@@ -47,8 +45,11 @@
 - Every position is filled in every period, since neither instruction can change how many play.
 - A name that isn't in the Squad row is refused, so that a misspelling can't hide a reentry.
 - Names and headings match whatever their case, but I is the capital of i alone, even in a Turkish
-  name. A name is printed as the Squad row spells it, or with `Names, first` up to its first ordinary
-  space. One with a comma in it stays whole, and refusals and other messages give the whole name.
+  name. A name is printed as the Squad row spells it, or with `Names, first` up to its first space
+  of any kind. One with a comma in it stays whole, and refusals and other messages give the whole name.
+- In matching names, headings and labels, any run of spaces of any kind counts as one ordinary space,
+  and `’` and `‘` count as `'`. A tab inside a cell is still refused, as a control character.
+- A name, position or title with any kind of space goes in quotes wherever one with an ordinary space does.
 - Children whose first names match, as names do, keep their whole names, even if one of them never
   plays. So does a child whose name has nothing that can be seen before its first space.
 - A Names row has one value, `first` or `full`, in any case. Any other Names row, or a second one, is
@@ -57,7 +58,7 @@
   difference to a name, a heading or a label. A cell with nothing else in it is empty.
 - Rows may come in any order, and only a bench row may repeat a label. Any row that isn't Game,
   Players, Reentries, Half, Half reentries, Squad, Names, Period, Minutes or a bench row is a position,
-  so a plan has no comments, and `#9` is a position's name. `Half reentries` has one ordinary space in it.
+  so a plan has no comments, and `#9` is a position's name.
 - A Players row has one whole number of 1 or more. If the plan has another number of positions, it's
   refused with 2, even if it also breaks a reentry limit.
 - A Period row changes no answer. It may have any number of cells, and they may be empty.
@@ -66,7 +67,6 @@
   makes a stray quote of something above that row, or in it, doesn't give one.
 - Spaces outside a cell's quotes are ignored, and so are tabs unless they separate the cells. Any other
   character there, even a no-break space, is refused.
-- Any kind of space counts as one in a bench row's label, such as a no-break space.
 - A cell can't hold a line break, a control character or a mark that changes the text's direction,
   even in a Period row. A line break is refused even at a cell's edge or alone in it, and before any
   other mistake in its row. Line breaks are LF, CR, VT, FF, U+0085, U+2028 and U+2029.

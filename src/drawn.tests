@@ -54,6 +54,7 @@ const names: List<Text> = [
   "#10 Smith",
   "O'Neil Ames",
   "D'Arcy Bell",
+  "D’Arcy\u{a0}Ames",
 ]
 
 const places: List<Text> = [

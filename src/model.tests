@@ -36,12 +36,14 @@ fn refusal(game: Game, part: Int, name: Str) -> Text? {
 }
 
 fn first_name(name: Str) -> Str {
-  if name.contains(",") { name } else { name.split_text(" ")[0] }
+  if name.contains(",") { name } else { unicode.words(name)[0] }
 }
+
+fn is_same(a: Str, b: Str) -> Bool { unicode.equals_no_case(drawn.plain(a), drawn.plain(b)) }
 
 fn called(game: Game, name: Str) -> Text {
   first = first_name(name)
-  namesakes = game.squad.count(other => unicode.equals_no_case(first_name(other), first))
+  namesakes = game.squad.count(other => is_same(first_name(other), first))
   if game.uses_first_names and namesakes == 1 { first } else { name }
 }
 

@@ -26,11 +26,17 @@ const bench_words: List<Text> = [
   "out", "off",
 ]
 
-// Cells that a coach would read as the same word have the same key.
+// Cells that a coach would read as the same words have the same key.
 fn key_of(cell: Str) -> Text {
   var seen = ""
   for char in cell.chars {
-    if not is_invisible(char) { seen.push_char(char) }
+    if char.is_space() {
+      if not seen.ends_with(" ") { seen.push(' ') }
+    } else if char is '’' | '‘' {
+      seen.push('\'')
+    } else if not is_invisible(char) {
+      seen.push_char(char)
+    }
   }
 
   unicode.name_key(seen)
@@ -465,12 +471,35 @@ fn shortened(squad: [Text]) -> List<Text> {
 // A name with a comma may begin with the surname, as "Reyes, Eli" does, so it stays whole.
 fn first_name(name: Str) -> Text {
   claim never panics
-  claim result == name or ((result.bytes + [' ']).is_prefix_of(name.bytes) and not result.has(' '))
+  claim result == name or result == first_word(name)
+  claim result == name or first_word(result) == result
   claim (result == name)
-    == (name.has(',') or not name.has(' ') or trimmed(name.cut(' ').0).is_empty())
+    == (name.has(',') or first_word(name) == name or trimmed(first_word(name)).is_empty())
 
-  (first, _) = name.cut(' ')
+  first = first_word(name)
   if name.has(',') or trimmed(first).is_empty() { name } else { first }
+}
+
+// All that comes before the first space of any kind.
+fn first_word(name: Str) -> Text {
+  claim never panics
+  claim terminates
+  claim result.char_list().is_prefix_of(name.char_list())
+  claim result.char_list().all(char => not char.is_space())
+  claim name.char_list().get(result.char_list().size)?.is_space() != false
+  claim (result == name) == name.char_list().all(char => not char.is_space())
+
+  var word = ""
+  for char in name.chars {
+    invariant word.bytes + _rest.bytes == name.bytes
+    invariant word.char_list() + _rest.char_list() == name.char_list()
+    invariant word.char_list().all(kept => not kept.is_space())
+
+    if char.is_space() { break }
+    word.push_char(char)
+  }
+
+  word
 }
 
 fn read_lengths(row: Row) -> List<Minutes> {

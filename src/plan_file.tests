@@ -196,12 +196,18 @@ test "lines can't end in a lone CR" {
 
 test "mistakes in names are reported" {
   expect mistake_after("Squad,Ana", "Squad,Ana,ana") == "3: ana is in the squad twice"
+  expect mistake_after("Squad,Ana", "Squad,Zoë Lee,Zoë  Lee") == "3: Zoë  Lee is in the squad twice"
   expect mistake_after("GK,Ana", "GK,Anna") == "5: Anna isn't in the squad"
   expect mistake_after("ST,Ben,Zoë", "ST,Ben,Ben") == "6: Ben is at both GK and ST in period 2"
   expect mistake_after("Zoë\nMinutes", "Zoë,Işık\nBench,IŞIK\nMinutes")
     == "4: IŞIK isn't in the squad"
   expect mistake_after("GK,Ana,Ben", "GK,Ana") == "5: GK has 1 name for 2 periods"
   expect mistake_after("10,12.5", "10") == "5: GK has 2 names for 1 period"
+}
+
+test "other names that look alike are still two children" {
+  squad: List<Text> = ["Mary-Jo", "Mary–Jo", "Mary Jo", "MaryJo", "D'Arcy", "Dʼarcy", "D`Arcy"]
+  expect card_names(squad, "Names,full") == squad
 }
 
 test "each word for the bench is known, in any case and with any number" {
@@ -442,11 +448,12 @@ test "any other Names row is refused" {
   expect mistake_after("GK", "Names,full\nnames,full\nGK") == "6: there's already a row for names"
 }
 
-test "a first name ends at the first ordinary space" {
+test "a first name ends at the first space of any kind" {
   (name, first): (Text, Text) = each(
     ("Mary Jo Park", "Mary"),
     ("  Ana  Reyes", "Ana"),
-    ("Mary\u{a0}Jo Park", "Mary\u{a0}Jo"),
+    ("Mary\u{a0}Jo Park", "Mary"),
+    ("李\u{3000}明", "李"),
     ("A\u{200b}na Reyes", "A\u{200b}na"),
     (`"JJ" Hart`, `"JJ"`),
   )
@@ -454,21 +461,14 @@ test "a first name ends at the first ordinary space" {
   expect card_names([name]) == [first]
 }
 
-test "a name stays whole if it has a comma, no ordinary space, or nothing to see before one" {
-  name: Text = each(
-    "Reyes, Eli",
-    "Eli Reyes, Jr",
-    "de la Cruz,Ana",
-    "Zoë",
-    "李\u{3000}明",
-    "\u{200b} Ana Reyes",
-  )
+test "a name stays whole if it has a comma, no space, or nothing to see before one" {
+  name: Text = each("Reyes, Eli", "Eli Reyes, Jr", "de la Cruz,Ana", "Zoë", "\u{200b} Ana Reyes")
   expect card_names([name]) == [name]
 }
 
 test "children keep their whole names if their first names match, as names do" {
   other: Text =
-    each("Zoë Park", "Zoë", "ZOË Park", "Zoe\u{308} Park", "Zoë\u{200b} Park", "Zoë  Lee")
+    each("Zoë Park", "Zoë", "ZOË Park", "Zoe\u{308} Park", "Zoë\u{200b} Park", "Zoë\u{a0}Park")
   expect card_names(["Zoë Lee", "Oz Hart", other]) == ["Zoë Lee", "Oz", other]
   expect card_names([other, "Zoë Lee", "Zoë Ito"]) == [other, "Zoë Lee", "Zoë Ito"]
 }

@@ -99,7 +99,7 @@ fn minutes_table(plan: Plan, span: Span) -> Text {
 }
 
 fn word(name: Str) -> Text {
-  if not name.bytes.any(byte => byte is ' ' | '"' | '#') { return name }
+  if not name.chars.any(char => char.is_space() or char is '"' | '#') { return name }
   `"` + name.replace(`"`, `""`) + `"`
 }
 
