@@ -711,6 +711,40 @@ test "children who share a first name keep their whole names, and the rest don't
   with_tool(() => { expect run_command("", input) == CommandResult { stdout } })
 }
 
+test "a child isn't shortened to a word of a name that has a comma" with scenarios {
+  input = """
+    Names,first
+    Reentries,0
+    Squad,Sam Park,"Sam Lee, Jr.","Diaz,ANA",Ana Reyes,Oz Hart,Hart Kim,Samuel Ito
+    Minutes,10,10
+    GK,Oz Hart,Sam Park
+    ST,Hart Kim,Ana Reyes
+    """
+  stdout = """
+    PERIOD 1 FROM 0 TO 10
+      START Oz AT GK
+      START Hart AT ST
+      BENCH "Sam Park" "Sam Lee, Jr." Diaz,ANA "Ana Reyes" Samuel
+
+    PERIOD 2 FROM 10 TO 20
+      REPLACE Oz WITH "Sam Park"     # Sam Park to GK
+      REPLACE Hart WITH "Ana Reyes"  # Ana Reyes to ST
+
+    END
+
+    Child         Minutes  Reentries
+    Sam Park           10          0
+    Sam Lee, Jr.        0          0
+    Diaz,ANA            0          0
+    Ana Reyes          10          0
+    Oz                 10          0
+    Hart               10          0
+    Samuel              0          0
+
+    """
+  with_tool(() => { expect run_command("", input) == CommandResult { stdout } })
+}
+
 test "full names are the same as no Names row" with scenarios {
   input = each("Names,full\n", "")
     + "Reentries,0\nSquad,Dee Walsh,Oz Hart\nMinutes,10,10\n"

@@ -473,6 +473,12 @@ test "children keep their whole names if their first names match, as names do" {
   expect card_names([other, "Zoë Lee", "Zoë Ito"]) == [other, "Zoë Lee", "Zoë Ito"]
 }
 
+test "a child isn't shortened to a call that one with a whole name would answer" {
+  other: Text = each("Sam Lee, Jr.", "Lee, Sam", "Lee,\u{a0}SAM", "\u{200b} Sam Lee")
+  expect card_names([other, "Sam Park", "Oz Hart"]) == [other, "Sam Park", "Oz"]
+  expect card_names(["Sam Park", other]) == ["Sam Park", other]
+}
+
 test "first names that are only alike are still used" {
   expect card_names(["Zoë Lee", "Zoe Lee", "Zo Lee", "Zoë-Ann Lee", "Zoë Lee, Jr", "Lee Zoë"])
     == ["Zoë", "Zoe", "Zo", "Zoë-Ann", "Zoë Lee, Jr", "Lee"]
