@@ -20,7 +20,7 @@ pub data Game {
 
 // Some are nearly alike, some need quotes, and some look like a heading, a keyword or a number.
 // One is spelled with a character that can't be seen, which a card has to keep. Several share a
-// first name.
+// first name, or have one that's a word of another name.
 const names: List<Text> = [
   "An",
   "Ana",
@@ -54,6 +54,10 @@ const names: List<Text> = [
   "#10 Smith",
   "O'Neil Ames",
   "D'Arcy Bell",
+  "Park,ANA",
+  "de la Cruz, Mary\u{a0}Sam",
+  "Jo Ito",
+  "Hart Kim",
   "D’Arcy\u{a0}Ames",
 ]
 

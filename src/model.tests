@@ -41,10 +41,15 @@ fn first_name(name: Str) -> Str {
 
 fn is_same(a: Str, b: Str) -> Bool { unicode.equals_no_case(drawn.plain(a), drawn.plain(b)) }
 
+fn answers_to(name: Str, call: Str) -> Bool {
+  if not name.contains(",") { return is_same(first_name(name), call) }
+  unicode.words(name.replace(",", " ")).any(word => is_same(word, call))
+}
+
 fn called(game: Game, name: Str) -> Text {
   first = first_name(name)
-  namesakes = game.squad.count(other => is_same(first_name(other), first))
-  if game.uses_first_names and namesakes == 1 { first } else { name }
+  is_shared = game.squad.any(other => other != name and answers_to(other, first))
+  if game.uses_first_names and not is_shared { first } else { name }
 }
 
 // The game as it would be if the coach had typed each name as the card is to print it.

@@ -208,7 +208,7 @@ spec fn has_values(plan: Plan, heading: Heading, values: [Text]) -> Bool {
   }
 }
 
-// Each child has their first name, unless that's another child's too.
+// Each child has their first name, unless another child would answer to it too.
 spec fn are_shortened(names: [Text], squad: [Text]) -> Bool {
   names.size == squad.size and every child, name in squad {
     names[child] == if has_namesake(squad, child) { name } else { first_name(name) }
@@ -216,9 +216,15 @@ spec fn are_shortened(names: [Text], squad: [Text]) -> Bool {
 }
 
 spec fn has_namesake(squad: [Text], child: Int) -> Bool {
-  squad.get(child) is some(own) and any other, name in squad {
-    other != child and key_of(first_name(name)) == key_of(first_name(own))
-  }
+  squad.get(child) is some(own)
+    and any other, name in squad { other != child and answers_to(name, first_name(own)) }
+}
+
+// A name that stays whole still has a first word, and with a comma any word may be the first name.
+spec fn answers_to(name: Str, call: Str) -> Bool {
+  key_of(first_name(name)) == key_of(call)
+    or (first_name(name) == name and word_keys(name).first() == key_of(call))
+    or (name.has(',') and word_keys(name).has(key_of(call)))
 }
 
 // Each half begins at a cell with its number, and has no other number over any of its periods.
@@ -446,6 +452,12 @@ fn shortened(squad: [Text]) -> List<Text> {
   claim are_shortened(result, squad)
   claim if squad.all_distinct(name => key_of(name)) { result.all_distinct(name => name) }
 
+  // The wrong child can't go on because a name was shortened.
+  claim every child, call in result {
+    call == squad[child]
+      or every other, name in squad { other == child or not answers_to(name, call) }
+  }
+
   var names = List<Text>(), owners = Map<Text, Child>()
   for child, name in squad {
     invariant are_shortened(names, squad[..child])
@@ -501,6 +513,8 @@ fn first_word(name: Str) -> Text {
 
   word
 }
+
+fn word_keys(name: Str) -> List<Text> { key_of(name).replace(",", " ").words().map(word => word) }
 
 fn read_lengths(row: Row) -> List<Minutes> {
   claim if succeeds { result.size > 0 and result.all(minutes => minutes > 0) }
