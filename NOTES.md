@@ -26,6 +26,7 @@ None.
 15. A plan with `Names, full` gets exactly the output of one with no Names row, which has whole names.
 16. No row of my sheet is ever lost inside another row's cell.
 17. Names that differ only in their spaces or apostrophes are one child, so they never hide a reentry.
+18. No child is shortened to another child's first name, or to a word of a name that has a comma.
 
 ## Other rules
 - A reentry is each time that a child comes back on after having played and sat out. A substitute's
@@ -51,7 +52,10 @@ None.
   and `’` and `‘` count as `'`. A tab inside a cell is still refused, as a control character.
 - A name, position or title with any kind of space goes in quotes wherever one with an ordinary space does.
 - Children whose first names match, as names do, keep their whole names, even if one of them never
-  plays. So does a child whose name has nothing that can be seen before its first space.
+  plays. So does a child whose first name matches any whole word of another name that has a comma.
+  Spaces and commas separate those words, so `Jr.` isn't `Jr`, and `Lee-Ito` isn't `Lee`.
+- A name with nothing that can be seen before its first space stays whole, and no other child is
+  shortened to its first word.
 - A Names row has one value, `first` or `full`, in any case. Any other Names row, or a second one, is
   refused with 2, even if the plan also breaks a reentry limit.
 - A character that can't be seen, such as a zero-width space or a byte-order mark, makes no

@@ -217,14 +217,14 @@ spec fn are_shortened(names: [Text], squad: [Text]) -> Bool {
 
 spec fn has_namesake(squad: [Text], child: Int) -> Bool {
   squad.get(child) is some(own)
-    and any other, name in squad { other != child and answers_to(name, first_name(own)) }
+    and any other, name in squad { other != child and answers_to(name, key_of(first_name(own))) }
 }
 
 // A name that stays whole still has a first word, and with a comma any word may be the first name.
-spec fn answers_to(name: Str, call: Str) -> Bool {
-  key_of(first_name(name)) == key_of(call)
-    or (first_name(name) == name and word_keys(name).first() == key_of(call))
-    or (name.has(',') and word_keys(name).has(key_of(call)))
+spec fn answers_to(name: Str, key: Text) -> Bool {
+  key_of(first_name(name)) == key
+    or (first_name(name) == name and word_keys(name).first() == key)
+    or (name.has(',') and word_keys(name).has(key))
 }
 
 // Each half begins at a cell with its number, and has no other number over any of its periods.
@@ -445,8 +445,8 @@ fn read_card_names(sheet: Sheet, squad: [Text]) -> List<Text> {
   fail row.mistake("expected \"first\" or \"full\", but found {word}")
 }
 
-// Children who share a first name keep their whole names. Otherwise neither the league's reader nor
-// anyone on the touchline could tell which of them is meant.
+// A child keeps their whole name if another would answer to their first name. Otherwise neither the
+// league's reader nor anyone on the touchline could tell which of them is meant.
 fn shortened(squad: [Text]) -> List<Text> {
   claim never panics
   claim are_shortened(result, squad)
@@ -455,29 +455,63 @@ fn shortened(squad: [Text]) -> List<Text> {
   // The wrong child can't go on because a name was shortened.
   claim every child, call in result {
     call == squad[child]
-      or every other, name in squad { other == child or not answers_to(name, call) }
+      or every other, name in squad { other == child or not answers_to(name, key_of(call)) }
   }
 
-  var names = List<Text>(), owners = Map<Text, Child>()
+  shared = shared_calls(squad)
+  var names = List<Text>()
   for child, name in squad {
-    invariant are_shortened(names, squad[..child])
-    invariant every earlier in 0..child { owners.has(key_of(first_name(squad[earlier]))) }
-    invariant every key, owner in owners {
-      owner < child and key_of(first_name(squad[owner])) == key
+    invariant names.size == child and every done, call in names {
+      call == if has_namesake(squad, done) { squad[done] } else { first_name(squad[done]) }
     }
 
     first = first_name(name)
-    key = key_of(first)
-    if owners.get(key) is some(owner) {
-      names[owner] = squad[owner]
-      names.push(name)
-    } else {
-      owners[key] = child
-      names.push(first)
-    }
+    is_taken = shared.has(key_of(first))
+    prove answers_to(name, key_of(first))
+    prove is_taken == has_namesake(squad, child)
+    names.push(if is_taken { name } else { first })
   }
 
   names
+}
+
+// The keys of the calls that several children answer to.
+fn shared_calls(squad: [Text]) -> Set<Text> {
+  claim never panics
+  claim every key: Text { result.has(key) == is_shared(squad, squad.size, key) }
+
+  var heard = Set<Text>(), shared = Set<Text>()
+  for child, name in squad {
+    invariant every key: Text {
+      heard.has(key) == any earlier in 0..child { answers_to(squad[earlier], key) }
+    }
+
+    invariant every key: Text { shared.has(key) == is_shared(squad, child, key) }
+
+    calls = calls_for(name)
+    shared.extend(calls.filter(key => heard.has(key)))
+    heard.extend(calls)
+  }
+
+  shared
+}
+
+spec fn is_shared(squad: [Text], count: Int, key: Text) -> Bool {
+  any child, name in squad {
+    child < count
+      and answers_to(name, key)
+      and any earlier in 0..child { answers_to(squad[earlier], key) }
+  }
+}
+
+fn calls_for(name: Str) -> List<Text> {
+  claim every key: Text { result.has(key) == answers_to(name, key) }
+
+  first = first_name(name)
+  if first != name { return [key_of(first)] }
+
+  words = word_keys(name)
+  [key_of(name)] + if name.has(',') { words[..] } else { words.first_items(1) }
 }
 
 // A name with a comma may begin with the surname, as "Reyes, Eli" does, so it stays whole.

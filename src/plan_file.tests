@@ -480,8 +480,8 @@ test "a child isn't shortened to a call that one with a whole name would answer"
 }
 
 test "first names that are only alike are still used" {
-  expect card_names(["Zoë Lee", "Zoe Lee", "Zo Lee", "Zoë-Ann Lee", "Zoë Lee, Jr", "Lee Zoë"])
-    == ["Zoë", "Zoe", "Zo", "Zoë-Ann", "Zoë Lee, Jr", "Lee"]
+  expect card_names(["Zoë Lee", "Zoe Lee", "Zo Lee", "Zoë-Ann Lee", "Zoëy Lee-Ito, Jr", "Lee Zoë"])
+    == ["Zoë", "Zoe", "Zo", "Zoë-Ann", "Zoëy Lee-Ito, Jr", "Lee"]
 }
 
 test "a limit has to be a count" {

@@ -105,3 +105,12 @@ cmp expected card
 } | "$PROGRAM" > card
 test "$(grep -cE '^c[0-9]+ +[01] +0$' card)" = 19998
 test "$(grep -cE '^c7 (Lee|Park) +0 +0$' card)" = 2
+
+# Beside 10,000 names with commas, just the children whose first names are in those stay whole.
+{
+  printf 'Names;first\nReentries;0\nMinutes;1\nGK;c1 Lee\nSquad'
+  printf ';Park, c%s' $(seq 10000)
+  printf ';c%s Lee' $(seq 20000)
+} | "$PROGRAM" > card
+test "$(grep -cE '^c[0-9]+ Lee +[01] +0$' card)" = 10000
+test "$(grep -cE '^c[0-9]+ +0 +0$' card)" = 10000
