@@ -827,6 +827,13 @@ test "ditto marks don't swallow a position or a limit" with scenarios {
   })
 }
 
+test "a second Squad row with no names gets the same refusal with any separator" with scenarios {
+  input = "Squad;Ana\nSquad\nReentries;0\nMinutes;10\nGK;Ana\n".replace(";", each(",", ";", "\t"))
+  with_tool(() => {
+    expect run_command("", input) == unread("line 2: there's already a row for Squad")
+  })
+}
+
 test "a pasted name is found however it's typed, and is quoted for any space" with scenarios {
   input = """
     Reentries,1
