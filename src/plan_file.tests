@@ -109,10 +109,24 @@ test "the same cells, right or wrong, are read alike with any separator" (
     row[rng.below(row.size)] = drawn.one_of(edit rng, words)
   }
 
+  // Any row's label may turn up again, with nothing beside it.
+  for _ in 0..rng.below(3) {
+    label = rows[rng.below(rows.size)][0]
+    rows.insert(rng.below(rows.size + 1), [label])
+  }
+
   // Both are typed alike, since a U+FEFF that begins a file isn't part of its first cell.
   var same_rng = copy rng
   with_commas = outcome_of(drawn.separated_by(edit rng, rows, ","))
   expect outcome_of(drawn.separated_by(edit same_rng, rows, each(";", "\t"))) == with_commas
+}
+
+// These rows are the ones that could be taken for the Squad row under the wrong separator.
+test "any few rows around a plan are read alike with any separator, padded or not" {
+  pool: List<Text> = ["", "Squad", "Squad,,", "squad,Cy", "Squad,,Cy", ",Squad", ",Squad,", "Sub"]
+  squad = each("Squad,Ana,Ben,Zoë", "Squad", "Squad,,")
+  text = "{each(pool)}\n{sample.replace("Squad,Ana,Ben,Zoë", squad)}\n{each(pool)}\n{each(pool)}"
+  expect outcome_of(text.replace(",", each(";", "\t"))) == outcome_of(text)
 }
 
 test "the separator is the first of comma, semicolon and tab that gives a Squad row" {
