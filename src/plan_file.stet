@@ -273,15 +273,23 @@ spec fn all_sit_out(plan: Plan, names: [Text]) -> Bool {
 }
 
 fn find_separator(text: Str) -> csv.Separator {
-  var errors = List<csv.ParseError>()
+  var errors = List<csv.ParseError>(), nameless: Row? = none
   for separator in separators {
-    is_found = has_squad_row(text, separator) catch csv.ParseError(e) {
+    found = find_squad_row(text, separator) catch e {
       errors.push(e)
       continue
     }
 
-    if is_found { return separator }
+    row = found else continue
+    if row.values.any(cell => not trimmed(cell).is_empty()) { return separator }
+
+    // A label with no separator after it doesn't show which one is the file's own.
+    nameless = row
+    if not row.values.is_empty() { break }
   }
+
+  // This comes before any other mistake, since the other rows may have no known separator.
+  if nameless is some(row) { fail row.mistake("the squad has no names") }
 
   // If no separator reads to the end, a stray quote or a lone CR may be hiding the Squad row. The
   // one that gets furthest is likeliest to be the file's own.
@@ -294,22 +302,18 @@ fn find_separator(text: Str) -> csv.Separator {
 
 // This leaves the checks of other rows for later, so that their mistakes can't change the
 // separator.
-fn has_squad_row(text: Str, separator: csv.Separator) -> Bool {
+fn find_squad_row(text: Str, separator: csv.Separator) -> Row? {
   strict = as_strict_csv(text, separator)
   var reader = csv.reader(strict, separator)
   while reader.next() {
     [label, ..] = reader.row else continue
-    if key_of(label) != Heading.squad.key { continue }
-
-    // Such a row may read the same with any separator, so it doesn't show which is the file's own.
-    if reader.row[1..].all(cell => trimmed(cell).is_empty()) {
-      fail Mistake { line: reader.line, message: "the squad has no names" }
+    key = key_of(label)
+    if key == Heading.squad.key {
+      return Row { line: reader.line, label, key, values: reader.row[1..] }
     }
-
-    return true
   }
 
-  false
+  none
 }
 
 fn as_strict_csv(text: Str, separator: csv.Separator) -> Text {
