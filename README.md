@@ -59,12 +59,17 @@ the lineups, benches and tables of minutes use first names too. The title and th
 several values or a second Names row exits with 2, and gives the row's line. **A position can no longer
 be called `Names`.**
 
-A first name is the name as the Squad row spells it, up to its first ordinary space. So `Ana de la Cruz`
+A first name is the name as the Squad row spells it, up to its first space of any kind. So `Ana de la Cruz`
 becomes `Ana` and `Mary-Jo Park` becomes `Mary-Jo`, but **`Mary Jo Park` becomes `Mary`.** A name with no
-such space stays whole, and so does one with a comma, such as `Reyes, Eli`.
+space stays whole, and so does one with a comma, such as `Reyes, Eli`.
 
 **Children who share a first name keep their whole names,** so that the card can tell them apart. With
-`Sam Lee`, `Sam Park` and `Oz Hart` in the squad, it has `"Sam Lee"`, `"Sam Park"` and `Oz`.
+`Sam Lee`, `Sam Park` and `Oz Hart` in the squad, it has `"Sam Lee"`, `"Sam Park"` and `Oz`. A child also
+keeps their whole name if their first name is any whole word of another name that has a comma, so
+`Sam Park` stays whole beside `Lee, Sam` or `Sam Lee, Jr.`
+
+A child who's listed as just `Sam` is allowed beside `Sam Lee`, but either could answer that call, so
+**give both a surname.**
 
 Position rows and bench rows still need the whole name, and refusals and other messages give it.
 
@@ -106,8 +111,17 @@ refused. The card prints a point.
 a Squad row, so it's read as a file with commas and refused. In a file with tabs, the squad's first name
 needs them too, if it begins with a comma or a semicolon.
 
-Two limits: lines have to end in LF or CR LF, and not in a lone CR. And though a name may be typed in
-any case, Turkish capitals don't match, so `IŞIK` isn't taken for `Işık`. Both are refused with 2.
+A cell can't hold a line break, even at its start or end or with nothing else in it, so a ditto mark
+that opens a quote exits with 2. Lines have to end in LF or CR LF, and not in a lone CR.
+
+## Spelling a name
+A name, a heading or a label may be typed in any case. Any run of spaces of any kind counts as one
+ordinary space, and `’` and `‘` count as `'`. A squad that has two such spellings of a name exits with 2.
+The card spells a name as the Squad row does, and quotes a name, position or title with any kind of space.
+
+**Other characters that look alike still differ,** such as the dashes in `Mary-Jo` and `Mary–Jo`. So do
+Turkish capitals, and `IŞIK` isn't taken for `Işık`. If you're told that a child isn't in the squad, copy
+the name from the Squad row. Adding the other spelling there makes two children, and can hide a reentry.
 
 ## Saying how many play
 `Players` is optional, but **put it in every plan.** Without it, a row called `Absent` counts as time
@@ -145,11 +159,11 @@ a last cell that's cut off.
   its rows give. Each child in a position's row is in that position, in that column's period.
 - With a Half row, each period is in just one half, and a number in that row is its period's half.
 - If an accepted plan has a Players row, every period has just that many children on the field.
-- With `Names, first`, each child's name for the card is their first name, unless they share it with
-  another child. Those who share one keep their whole names, as everyone does without `Names, first`.
-- No two children get exactly the same name for the card, but **two may still answer to the same call.**
-  A name with a comma or no ordinary space counts as one long first name. So `Sam Park` becomes `Sam`
-  even if `Sam Lee, Jr.` or `Lee, Sam` is in the squad.
+- With `Names, first`, each child's name for the card is their first name, unless that matches another
+  child's first name or a word of another name that has a comma. Those children keep their whole names,
+  as everyone does without `Names, first`. Which spellings match, and finding the words of a name that
+  stays whole, are only tested.
+- No two children get exactly the same name for the card, though one may be `Sam` and another `Sam Lee`.
 - A bench row or a Period row makes no position, so it has no part in the minutes or the reentries.
 - In a plan that's accepted, each name in a bench row is that of a child in the squad, and its column
   is a period in which that child doesn't play.
@@ -187,8 +201,9 @@ that no card is printed without passing all these checks.
 line of the output compared with a plain model:
 - Finding the separator, splitting the file into rows and cells, and that the same cells get the same
   answer with commas, semicolons or tabs. A cell such as `Squad, left` has to be in quotes for that.
+- That a line break in any cell is refused, so that no row is lost inside another.
 - Which cells are empty, skipping a Game row with no title, which spellings are the same name or
-  heading, and the value of minutes that have a decimal comma.
+  heading, whatever their spaces and apostrophes, and the value of minutes that have a decimal comma.
 - That a good plan is accepted, with or without Players, Names, Period, Half, Half reentries and bench
   rows, and that a wrong Players row exits with 2, giving its line, both numbers and the positions.
 - That a wrong Half or Half reentries row exits with 2 and gives its line, and which numbers are so
@@ -198,7 +213,8 @@ line of the output compared with a plain model:
 - Which labels make a bench row, and that a wrong name in one exits with 2, giving the line and name.
 - That the text has one line for each instruction, with a remark beside it that names the right
   children and positions. The old reader skips remarks, and wouldn't notice two swaps that cancel out.
-- That the remarks at half time come after the instructions, and how the tables are lined up.
+- That the remarks at half time come after the instructions, which words go in quotes, and how the
+  tables are lined up.
 - That the checks pass a true card, and catch a false one.
 - The rest of a refusal's wording, with its limit and periods, the order of its lines, and writing them
   to standard error.
