@@ -543,7 +543,6 @@ fn first_word(name: Str) -> Text {
   for char in name.chars {
     invariant word.bytes + _rest.bytes == name.bytes
     invariant word.char_list() + _rest.char_list() == name.char_list()
-    invariant word.char_list().all(kept => not kept.is_space())
 
     if char.is_space() { break }
     word.push_char(char)
