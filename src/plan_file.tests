@@ -124,7 +124,7 @@ test "the same cells, right or wrong, are read alike with any separator" (
 // These rows are the ones that could be taken for the Squad row under the wrong separator.
 test "any few rows around a plan are read alike with any separator, padded or not" {
   pool: List<Text> = ["", "Squad", "Squad,,", "squad,Cy", "Squad,,Cy", ",Squad", ",Squad,", "Sub"]
-  squad = each("Squad,Ana,Ben,Zoë", "Squad", "Squad,,")
+  squad = each("Squad,Ana,Ben,Zoë", "Squad", "Squad,,", "")
   text = "{each(pool)}\n{sample.replace("Squad,Ana,Ben,Zoë", squad)}\n{each(pool)}\n{each(pool)}"
   expect outcome_of(text.replace(",", each(";", "\t"))) == outcome_of(text)
 }
@@ -150,6 +150,12 @@ test "a cell that's in quotes doesn't decide the separator" {
 test "a Squad row with no names gets the same refusal with any separator" {
   text = sample.replace("Squad,Ana,Ben,Zoë", each("Squad", "Squad,,,"))
   expect mistake_in(text.replace(",", each(",", ";", "\t"))) == "3: the squad has no names"
+}
+
+test "a line break is reported even in a Squad row with no names" {
+  (row, column): (Text, Int) = each(("Squad,\"\n\"", 2), ("\"Squad\n\"", 1))
+  expect mistake_in(sample.replace("Squad,Ana,Ben,Zoë", row).replace(",", each(",", ";", "\t")))
+    == "3: column {column} has a line break or a control character"
 }
 
 test "a file has one kind of separator" {
