@@ -69,8 +69,8 @@ None.
 - A Game row with no title is the same as none, so another Game row may give the title.
 - The separator is the first of comma, semicolon and tab that gives the plan a Squad row. One that
   makes a stray quote of something above that row, or in it, doesn't give one. A line with only
-  `Squad` on it chooses no separator, and is refused for having no names unless a later separator gives
-  a Squad row of its own. That holds even if the line begins with a tab, which could be an empty cell.
+  `Squad` on it chooses no separator. It's refused for having no names, unless a later separator finds
+  a Squad row above it, or makes it a row with an empty label, as a tab before it can.
 - Spaces outside a cell's quotes are ignored, and so are tabs unless they separate the cells. Any other
   character there, even a no-break space, is refused.
 - A cell can't hold a line break, a control character or a mark that changes the text's direction,

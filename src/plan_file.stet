@@ -273,23 +273,25 @@ spec fn all_sit_out(plan: Plan, names: [Text]) -> Bool {
 }
 
 fn find_separator(text: Str) -> csv.Separator {
-  var errors = List<csv.ParseError>(), nameless: Row? = none
+  var errors = List<csv.ParseError>(), squad: Row? = none
   for separator in separators {
-    found = find_squad_row(text, separator) catch e {
+    squad = find_squad_row(text, separator) catch e {
       errors.push(e)
       continue
     }
 
-    row = found else continue
+    row = squad else continue
     if row.values.any(cell => not trimmed(cell).is_empty()) { return separator }
 
     // A label with no separator after it doesn't show which one is the file's own.
-    nameless = row
     if not row.values.is_empty() { break }
   }
 
   // This comes before any other mistake, since the other rows may have no known separator.
-  if nameless is some(row) { fail row.mistake("the squad has no names") }
+  if squad is some(row) {
+    check_line_breaks(row.line, [row.label] + row.values)
+    fail row.mistake("the squad has no names")
+  }
 
   // If no separator reads to the end, a stray quote or a lone CR may be hiding the Squad row. The
   // one that gets furthest is likeliest to be the file's own.
@@ -301,7 +303,7 @@ fn find_separator(text: Str) -> csv.Separator {
 }
 
 // This leaves the checks of other rows for later, so that their mistakes can't change the
-// separator.
+// separator. The row's cells aren't trimmed.
 fn find_squad_row(text: Str, separator: csv.Separator) -> Row? {
   strict = as_strict_csv(text, separator)
   var reader = csv.reader(strict, separator)
@@ -332,6 +334,13 @@ fn unprintable(line: Size, column: Size) -> Mistake {
   Mistake { line, message: "column {column + 1} has a line break or a control character" }
 }
 
+// A quote that's left open takes in the next row. Trimming the cells first would hide that.
+fn check_line_breaks(line: Size, cells: [Text]) {
+  for column, cell in cells {
+    if cell.chars.any(is_line_break) { fail unprintable(line, column) }
+  }
+}
+
 fn read_sheet(text: Str) -> Sheet {
   separator = find_separator(text)
   strict = as_strict_csv(text, separator)
@@ -357,11 +366,7 @@ fn next_row(edit reader: csv.Reader) -> Row? {
     has_row = reader.next() catch e { fail csv_mistake(e) }
     if not has_row { return none }
 
-    // A quote that's left open takes in the next row, and trimming would hide the sign of that.
-    if reader.row.find_where(cell => cell.chars.any(is_line_break)) is some(column) {
-      fail unprintable(reader.line, column)
-    }
-
+    check_line_breaks(reader.line, reader.row)
     cells: List<Text> = reader.row.map(cell => trimmed(cell))
     last = cells.find_last_where(cell => not cell.is_empty()) else continue
     label = cells[0]
@@ -508,6 +513,7 @@ spec fn is_shared(squad: [Text], count: Int, key: Text) -> Bool {
   }
 }
 
+// The keys of all the calls that a child of this name answers to.
 fn calls_for(name: Str) -> List<Text> {
   claim every key: Text { result.has(key) == answers_to(name, key) }
 
@@ -551,6 +557,7 @@ fn first_word(name: Str) -> Text {
   word
 }
 
+// Spaces and commas separate the words.
 fn word_keys(name: Str) -> List<Text> { key_of(name).replace(",", " ").words().map(word => word) }
 
 fn read_lengths(row: Row) -> List<Minutes> {
