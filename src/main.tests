@@ -11,32 +11,38 @@ const otters_card: [u8] = embed "../examples/otters.card"
 
 fn with_tool(scene: fn()) { scenarios.run(main, autostart: false, scene) }
 
+// Runs the command with this plan on its standard input.
+fn run_plan(input: Str) -> CommandResult {
+  var outcome = CommandResult {}
+  with_tool(() => { outcome = run_command("", input) })
+  outcome
+}
+
+fn printed(card: Str) -> CommandResult { CommandResult { stdout: card } }
+
+fn over_limit(lines: [Text]) -> CommandResult { refused(1, lines) }
+
+fn unread(message: Str) -> CommandResult { refused(2, [message]) }
+
+fn refused(exit_code: u8, lines: [Text]) -> CommandResult {
+  CommandResult { exit_code, stderr: lines.map(line => "subcard: {line}\n").join("") }
+}
+
 test "the example, from a file and from standard input" with scenarios {
   with_tool(() => {
     write_file("plan.csv", otters)
-    expected = CommandResult { stdout: otters_card.utf8_lossy() }
+    expected = printed(otters_card.utf8_lossy())
     expect run_command("plan.csv") == expected
     expect run_command("", input: otters.utf8_lossy()) == expected
   })
 }
 
 test "a plan over the limit names each child, and prints no card" with scenarios {
-  with_tool(() => {
-    expect run_command("", input: otters.utf8_lossy().replace("Reentries, 1", "Reentries, 0"))
-      == CommandResult {
-        exit_code: 1,
-        stderr: """
-          subcard: Cy would reenter 1 time, and the limit is 0 (period 3)
-          subcard: Dee would reenter 1 time, and the limit is 0 (period 3)
-          subcard: Eli would reenter 1 time, and the limit is 0 (period 4)
-
-          """,
-      }
-  })
-}
-
-fn unread(message: Str) -> CommandResult {
-  CommandResult { exit_code: 2, stderr: "subcard: {message}\n" }
+  expect run_plan(otters.utf8_lossy().replace("Reentries, 1", "Reentries, 0")) == over_limit([
+    "Cy would reenter 1 time, and the limit is 0 (period 3)",
+    "Dee would reenter 1 time, and the limit is 0 (period 3)",
+    "Eli would reenter 1 time, and the limit is 0 (period 4)",
+  ])
 }
 
 test "a plan that can't be read" with scenarios {
@@ -59,12 +65,11 @@ test "a command line that can't be read" with scenarios {
 
 // Ana and Ben take turns in goal, and `rows` begin on line 5.
 fn run_turns(limit: Int, rows: Str) -> CommandResult {
-  input = "Reentries,{limit}\nSquad,Ana,Ben\nMinutes,10,10,10\nGK,Ana,Ben,Ana\n{rows}\n"
-  run_command("", input)
+  run_plan("Reentries,{limit}\nSquad,Ana,Ben\nMinutes,10,10,10\nGK,Ana,Ben,Ana\n{rows}\n")
 }
 
 test "time on the bench isn't time played" with scenarios {
-  stdout = """
+  card = """
     PERIOD 1 FROM 0 TO 10
       START Ana AT GK
       BENCH Ben
@@ -82,9 +87,7 @@ test "time on the bench isn't time played" with scenarios {
     Ben         10          0
 
     """
-  with_tool(() => {
-    expect run_turns(1, "Bench,Ben,Ana,Ben") == CommandResult { stdout }
-  })
+  expect run_turns(1, "Bench,Ben,Ana,Ben") == printed(card)
 }
 
 test "listing the bench doesn't hide a reentry" with scenarios {
@@ -103,31 +106,21 @@ test "listing the bench doesn't hide a reentry" with scenarios {
     Sub 1,Hal,Ben,Ana,Cy,Fay
     Sub 2,Ivy,Cy,Dee,Eli,Gus
     """
-  with_tool(() => {
-    expect run_turns(0, "Bench,Ben,Ana,Ben") == CommandResult {
-      exit_code: 1,
-      stderr: "subcard: Ana would reenter 1 time, and the limit is 0 (period 3)\n",
-    }
+  expect run_turns(0, "Bench,Ben,Ana,Ben")
+    == over_limit(["Ana would reenter 1 time, and the limit is 0 (period 3)"])
 
-    expect run_command("", input) == CommandResult {
-      exit_code: 1,
-      stderr: "subcard: Cy would reenter 2 times, and the limit is 1 (periods 3, 5)\n",
-    }
-  })
+  expect run_plan(input)
+    == over_limit(["Cy would reenter 2 times, and the limit is 1 (periods 3, 5)"])
 }
 
 // A spreadsheet starts each file with a byte-order mark, so two that are joined have one inside.
 // The other marks come with text that's pasted from a web page or a message.
 test "a character that can't be seen doesn't turn the bench into a position" with scenarios {
   label = each("\u{feff}Bench", "Bench\u{200b}", "Sub\u{ad}stitute", "Sub \u{2060}1")
-  with_tool(() => {
-    expect run_turns(0, "{label},Ben,Ana,Ben") == CommandResult {
-      exit_code: 1,
-      stderr: "subcard: Ana would reenter 1 time, and the limit is 0 (period 3)\n",
-    }
+  expect run_turns(0, "{label},Ben,Ana,Ben")
+    == over_limit(["Ana would reenter 1 time, and the limit is 0 (period 3)"])
 
-    expect run_turns(1, "{label},Ben,Ana,Ben") == run_turns(1, "")
-  })
+  expect run_turns(1, "{label},Ben,Ana,Ben") == run_turns(1, "")
 }
 
 test "bench rows may come anywhere, repeat, have gaps and stop short" with scenarios {
@@ -142,7 +135,7 @@ test "bench rows may come anywhere, repeat, have gaps and stop short" with scena
     Outside back,Ben,Cy
     Bench2,,
     """
-  stdout = """
+  card = """
     PERIOD 1 FROM 0 TO 10
       START Ana AT GK
       START Ben AT "Outside back"
@@ -160,25 +153,21 @@ test "bench rows may come anywhere, repeat, have gaps and stop short" with scena
     Dee          0          0
 
     """
-  with_tool(() => { expect run_command("", input) == CommandResult { stdout } })
+  expect run_plan(input) == printed(card)
 }
 
 test "a wrong bench row is refused, whether or not the plan is over the limit" with scenarios {
   limit = each(0, 1)
-  with_tool(() => {
-    expect run_turns(limit, "Resting,,Ben")
-      == unread("line 5: Ben is both at GK and on the bench in period 2")
-    expect run_turns(limit, "Subs,Ben,Anna") == unread("line 5: Anna isn't in the squad")
-    expect run_turns(limit, "Reserve,,,,Ben")
-      == unread("line 5: Ben is on the bench after the last period")
-  })
+  expect run_turns(limit, "Resting,,Ben")
+    == unread("line 5: Ben is both at GK and on the bench in period 2")
+  expect run_turns(limit, "Subs,Ben,Anna") == unread("line 5: Anna isn't in the squad")
+  expect run_turns(limit, "Reserve,,,,Ben")
+    == unread("line 5: Ben is on the bench after the last period")
 }
 
 test "a plan with only a bench has no positions" with scenarios {
-  with_tool(() => {
-    expect run_command("", input: "Reentries,1\nSquad,Ana,Ben\nMinutes,10\nBench,Ana\n")
-      == unread("the plan has no positions")
-  })
+  expect run_plan("Reentries,1\nSquad,Ana,Ben\nMinutes,10\nBench,Ana\n")
+    == unread("the plan has no positions")
 }
 
 test "a Players row catches attackers who were taken for the bench" with scenarios {
@@ -191,10 +180,7 @@ test "a Players row catches attackers who were taken for the bench" with scenari
     Def 1,Ben,Ben,Ben
     Off 1,Cy,Dee,Cy
     """
-  with_tool(() => {
-    expect run_command("", input)
-      == unread("line 1: Players is 3, but the plan has 2 positions: GK, Def 1")
-  })
+  expect run_plan(input) == unread("line 1: Players is 3, but the plan has 2 positions: GK, Def 1")
 }
 
 test "a Players row catches a row of absent children, before the reentry limit" with scenarios {
@@ -206,18 +192,12 @@ test "a Players row catches a row of absent children, before the reentry limit" 
     Absent,Cy,Cy,Cy
     PLAYERS,1
     """
-  with_tool(() => {
-    expect run_command("", input)
-      == unread("line 6: Players is 1, but the plan has 2 positions: GK, Absent")
-  })
+  expect run_plan(input) == unread("line 6: Players is 1, but the plan has 2 positions: GK, Absent")
 }
 
 test "a team can't have 0 players" with scenarios {
   input = "Players,0\nReentries,0\nSquad,Ana,Ben\nMinutes,10,10\nGK,Ana,Ben\n"
-  with_tool(() => {
-    expect run_command("", input)
-      == unread("line 1: expected a number of players, 1 or more, but found 0")
-  })
+  expect run_plan(input) == unread("line 1: expected a number of players, 1 or more, but found 0")
 }
 
 test "the numbers of the periods aren't taken for shirt numbers" with scenarios {
@@ -231,7 +211,7 @@ test "the numbers of the periods aren't taken for shirt numbers" with scenarios 
     Bench,5,2,5
     Players,2
     """
-  stdout = """
+  card = """
     PERIOD 1 FROM 0 TO 10
       START 4 AT GK
       START 2 AT ST
@@ -253,7 +233,7 @@ test "the numbers of the periods aren't taken for shirt numbers" with scenarios 
     5           10          0
 
     """
-  with_tool(() => { expect run_command("", input) == CommandResult { stdout } })
+  expect run_plan(input) == printed(card)
 }
 
 test "columns may be lined up with spaces, even around quotes" with scenarios {
@@ -264,7 +244,7 @@ test "columns may be lined up with spaces, even around quotes" with scenarios {
     Minutes,   "7,5",  10
     GK,        Ana,    "Lee, A"
     """
-  stdout = """
+  card = """
     GAME "Otters; away, at noon"
 
     PERIOD 1 FROM 0 TO 7.5
@@ -282,13 +262,13 @@ test "columns may be lined up with spaces, even around quotes" with scenarios {
     Cy;D          0          0
 
     """
-  with_tool(() => { expect run_command("", input) == CommandResult { stdout } })
+  expect run_plan(input) == printed(card)
 }
 
 test "a sheet that's saved with semicolons and decimal commas" with scenarios {
   input = "Game;;;\r\nReentries;0;;\r\nSquad;Ana;Lee, A;Cy\r\nperiod;1st half;;2nd half\r\n"
     + "Minutes;12,5;12.5;6,25\r\nGK;Ana;Lee, A;Lee, A\r\nST;Cy;Cy;Cy\r\n"
-  stdout = """
+  card = """
     PERIOD 1 FROM 0 TO 12.5
       START Ana AT GK
       START Cy AT ST
@@ -308,22 +288,15 @@ test "a sheet that's saved with semicolons and decimal commas" with scenarios {
     Cy        31.25          0
 
     """
-  with_tool(() => {
-    expect run_command("", input) == CommandResult { stdout }
-    expect run_command("", input: "Reentries;0\nSquad;Ana;Ben\nMinutes;10;1,000\nGK;Ana;Ben\n")
-      == unread("line 3: expected a period's minutes, such as 10 or 12.5, but found 1,000")
-  })
+  expect run_plan(input) == printed(card)
+  expect run_plan("Reentries;0\nSquad;Ana;Ben\nMinutes;10;1,000\nGK;Ana;Ben\n")
+    == unread("line 3: expected a period's minutes, such as 10 or 12.5, but found 1,000")
 }
 
 test "a sheet that's saved with tabs is held to the reentry limit" with scenarios {
   input = "Game\tOtters, away\nReentries\t0\nSquad\tAna\tBen\nMinutes\t10\t10\t10\n"
     + "GK\tAna\tBen\tAna\nSub 1\t\tAna\tBen\n"
-  with_tool(() => {
-    expect run_command("", input) == CommandResult {
-      exit_code: 1,
-      stderr: "subcard: Ana would reenter 1 time, and the limit is 0 (period 3)\n",
-    }
-  })
+  expect run_plan(input) == over_limit(["Ana would reenter 1 time, and the limit is 0 (period 3)"])
 }
 
 test "each later half ends its first period with the lineup, even if nobody sits out"
@@ -336,7 +309,7 @@ test "each later half ends its first period with the lineup, even if nobody sits
     Half 1,Ben,Ben,Ana
     Half,1,2,3
     """
-  stdout = """
+  card = """
     PERIOD 1 FROM 0 TO 20
       START Ana AT GK
       START Ben AT "Half 1"
@@ -368,7 +341,7 @@ test "each later half ends its first period with the lineup, even if nobody sits
     Ben           5          0
 
     """
-  with_tool(() => { expect run_command("", input) == CommandResult { stdout } })
+  expect run_plan(input) == printed(card)
 }
 
 test "with no reentry in the same half, a child may play a spell in each" with scenarios {
@@ -383,7 +356,7 @@ test "with no reentry in the same half, a child may play a spell in each" with s
     Left half,Ben,Ben,Dee,Mary Jo,Ana,Ana
     ST,Cy,Mary Jo,Mary Jo,Cy,Cy,Dee
     """
-  stdout = """
+  card = """
     GAME "Otters v Herons"
 
     PERIOD 1 FROM 0 TO 10
@@ -435,13 +408,13 @@ test "with no reentry in the same half, a child may play a spell in each" with s
     Mary Jo       10          0
 
     """
-  with_tool(() => { expect run_command("", input) == CommandResult { stdout } })
+  expect run_plan(input) == printed(card)
 }
 
 test "a sheet with merged cells, and a limit for each half" with scenarios {
   input = "HALF;1;;2;;\r\nSquad;Ana;Ben;Cy;;\r\nMinutes;12,5;12,5;10;7,5;7,5\r\n"
     + "GK;Ana;Ben;Ana;Ben;Ana\r\nBench;Ben;Ana;;;\r\nhalf Reentries;0;1;;;\r\nReentries;2;;;;\r\n"
-  stdout = """
+  card = """
     PERIOD 1 FROM 0 TO 12.5
       START Ana AT GK
       BENCH Ben Cy
@@ -478,7 +451,7 @@ test "a sheet with merged cells, and a limit for each half" with scenarios {
     Cy            0          0
 
     """
-  with_tool(() => { expect run_command("", input) == CommandResult { stdout } })
+  expect run_plan(input) == printed(card)
 }
 
 test "coming back within a half is refused, though the game's limit allows it" with scenarios {
@@ -490,10 +463,8 @@ test "coming back within a half is refused, though the game's limit allows it" w
     Minutes,10,10,10,30
     GK,Ana,Ben,Ana,Ana
     """
-  stderr = "subcard: Ana would reenter 1 time in half 1, and the limit is 0 (period 3)\n"
-  with_tool(() => {
-    expect run_command("", input) == CommandResult { exit_code: 1, stderr }
-  })
+  expect run_plan(input)
+    == over_limit(["Ana would reenter 1 time in half 1, and the limit is 0 (period 3)"])
 }
 
 test "coming back at half time still counts for the game" with scenarios {
@@ -505,10 +476,7 @@ test "coming back at half time still counts for the game" with scenarios {
     Minutes,10,10,20
     GK,Ana,Ben,Ana
     """
-  stderr = "subcard: Ana would reenter 1 time, and the limit is 0 (period 3)\n"
-  with_tool(() => {
-    expect run_command("", input) == CommandResult { exit_code: 1, stderr }
-  })
+  expect run_plan(input) == over_limit(["Ana would reenter 1 time, and the limit is 0 (period 3)"])
 }
 
 test "a refusal has a line for each child and each limit broken" with scenarios {
@@ -520,16 +488,12 @@ test "a refusal has a line for each child and each limit broken" with scenarios 
     Minutes,5,5,5,5,5,5,5
     GK,Ana,Ben,Ana,Ben,Ana,Cy,Ana
     """
-  stderr = """
-    subcard: Ben would reenter 1 time in half 1, and the limit is 0 (period 4)
-    subcard: Ana would reenter 3 times, and the limit is 2 (periods 3, 5, 7)
-    subcard: Ana would reenter 1 time in half 1, and the limit is 0 (period 3)
-    subcard: Ana would reenter 1 time in half 2, and the limit is 0 (period 7)
-
-    """
-  with_tool(() => {
-    expect run_command("", input) == CommandResult { exit_code: 1, stderr }
-  })
+  expect run_plan(input) == over_limit([
+    "Ben would reenter 1 time in half 1, and the limit is 0 (period 4)",
+    "Ana would reenter 3 times, and the limit is 2 (periods 3, 5, 7)",
+    "Ana would reenter 1 time in half 1, and the limit is 0 (period 3)",
+    "Ana would reenter 1 time in half 2, and the limit is 0 (period 7)",
+  ])
 }
 
 test "too few limits for the halves are refused" with scenarios {
@@ -541,16 +505,12 @@ test "too few limits for the halves are refused" with scenarios {
     Minutes,20,20,5
     GK,Ana,Ben,Ben
     """
-  with_tool(() => {
-    expect run_command("", input) == unread("line 2: Half reentries has 2 values for 3 halves")
-  })
+  expect run_plan(input) == unread("line 2: Half reentries has 2 values for 3 halves")
 }
 
 test "a wrong Half row is refused, though the plan is also over the limit" with scenarios {
-  with_tool(() => {
-    expect run_turns(0, "Half,1,2,1")
-      == unread("line 5: expected half 2 or 3 for period 3, but found 1")
-  })
+  expect run_turns(0, "Half,1,2,1")
+    == unread("line 5: expected half 2 or 3 for period 3, but found 1")
 }
 
 test "the card calls children by their first names, but keeps the title and positions whole"
@@ -565,7 +525,7 @@ test "the card calls children by their first names, but keeps the title and posi
     Left back,Ben Okafor,Ben Okafor,Maximilian Ito
     LM,Dee Walsh,Oz Hart,Oz Hart
     """
-  stdout = """
+  card = """
     GAME "Otters v Herons"
 
     PERIOD 1 FROM 0 TO 12.5
@@ -591,7 +551,7 @@ test "the card calls children by their first names, but keeps the title and posi
     Maximilian       10          0
 
     """
-  with_tool(() => { expect run_command("", input) == CommandResult { stdout } })
+  expect run_plan(input) == printed(card)
 }
 
 test "first names are used at half time and in each half's table" with scenarios {
@@ -605,7 +565,7 @@ test "first names are used at half time and in each half's table" with scenarios
     Sub 1;Cy Tran;Ben Okafor
     NAMES;First
     """
-  stdout = """
+  card = """
     PERIOD 1 FROM 0 TO 10
       START Ana AT GK
       START Ben AT ST
@@ -644,7 +604,7 @@ test "first names are used at half time and in each half's table" with scenarios
     Cy           20          0
 
     """
-  with_tool(() => { expect run_command("", input) == CommandResult { stdout } })
+  expect run_plan(input) == printed(card)
 }
 
 test "a first name ends at the first space, unless the name has a comma" with scenarios {
@@ -656,7 +616,7 @@ test "a first name ends at the first space, unless the name has a comma" with sc
     GK,Ana de la Cruz,"Reyes, Eli"
     ST,Mary-Jo Park,#9 Smith
     """
-  stdout = """
+  card = """
     PERIOD 1 FROM 0 TO 20
       START Ana AT GK
       START Mary-Jo AT ST
@@ -676,7 +636,7 @@ test "a first name ends at the first space, unless the name has a comma" with sc
     #9               20          0
 
     """
-  with_tool(() => { expect run_command("", input) == CommandResult { stdout } })
+  expect run_plan(input) == printed(card)
 }
 
 test "children who share a first name keep their whole names, and the rest don't" with scenarios {
@@ -688,7 +648,7 @@ test "children who share a first name keep their whole names, and the rest don't
     GK,Sam Lee,Sam Park
     LM,Dee Walsh,Oz Hart
     """
-  stdout = """
+  card = """
     PERIOD 1 FROM 0 TO 10
       START "Sam Lee" AT GK
       START Dee AT LM
@@ -708,7 +668,7 @@ test "children who share a first name keep their whole names, and the rest don't
     Oz              0          0
 
     """
-  with_tool(() => { expect run_command("", input) == CommandResult { stdout } })
+  expect run_plan(input) == printed(card)
 }
 
 test "a child isn't shortened to a word of a name that has a comma" with scenarios {
@@ -720,7 +680,7 @@ test "a child isn't shortened to a word of a name that has a comma" with scenari
     GK,Oz Hart,Sam Park
     ST,Hart Kim,Ana Reyes
     """
-  stdout = """
+  card = """
     PERIOD 1 FROM 0 TO 10
       START Oz AT GK
       START Hart AT ST
@@ -742,14 +702,14 @@ test "a child isn't shortened to a word of a name that has a comma" with scenari
     Samuel              0          0
 
     """
-  with_tool(() => { expect run_command("", input) == CommandResult { stdout } })
+  expect run_plan(input) == printed(card)
 }
 
 test "full names are the same as no Names row" with scenarios {
   input = each("Names,full\n", "")
     + "Reentries,0\nSquad,Dee Walsh,Oz Hart\nMinutes,10,10\n"
     + "LM,Dee Walsh,Oz Hart\n"
-  stdout = """
+  card = """
     PERIOD 1 FROM 0 TO 10
       START "Dee Walsh" AT LM
       BENCH "Oz Hart"
@@ -764,13 +724,12 @@ test "full names are the same as no Names row" with scenarios {
     Oz Hart         10          0
 
     """
-  with_tool(() => { expect run_command("", input) == CommandResult { stdout } })
+  expect run_plan(input) == printed(card)
 }
 
 // A game of two periods for Dee and Oz, in which `rows` begin on line 5.
 fn run_first_names(rows: Str) -> CommandResult {
-  input = "Names,first\nReentries,0\nSquad,Dee Walsh,Oz Hart\nMinutes,10,10\n{rows}\n"
-  run_command("", input)
+  run_plan("Names,first\nReentries,0\nSquad,Dee Walsh,Oz Hart\nMinutes,10,10\n{rows}\n")
 }
 
 test "with first names, rows still need whole names, and messages give them" with scenarios {
@@ -781,28 +740,22 @@ test "with first names, rows still need whole names, and messages give them" wit
     Minutes,10,10,10
     LM,Dee Walsh,Oz Hart,Dee Walsh
     """
-  with_tool(() => {
-    expect run_command("", input) == CommandResult {
-      exit_code: 1,
-      stderr: "subcard: Dee Walsh would reenter 1 time, and the limit is 0 (period 3)\n",
-    }
+  expect run_plan(input)
+    == over_limit(["Dee Walsh would reenter 1 time, and the limit is 0 (period 3)"])
 
-    expect run_first_names("LM,Dee Walsh,Oz") == unread("line 5: Oz isn't in the squad")
-    expect run_first_names("LM,Dee Walsh,Oz Hart\nBench,Oz")
-      == unread("line 6: Oz isn't in the squad")
-    expect run_first_names("LM,Dee Walsh,Oz Hart\nBench,Dee Walsh")
-      == unread("line 6: Dee Walsh is both at LM and on the bench in period 1")
-  })
+  expect run_first_names("LM,Dee Walsh,Oz") == unread("line 5: Oz isn't in the squad")
+  expect run_first_names("LM,Dee Walsh,Oz Hart\nBench,Oz")
+    == unread("line 6: Oz isn't in the squad")
+  expect run_first_names("LM,Dee Walsh,Oz Hart\nBench,Dee Walsh")
+    == unread("line 6: Dee Walsh is both at LM and on the bench in period 1")
 }
 
 test "a wrong or second Names row is refused, even if the plan is over the limit" with scenarios {
   input = "Reentries,0\nSquad,Dee Walsh,Oz Hart\nNames,short\nMinutes,10,10\nLM,Dee Walsh,Oz Hart\n"
-  with_tool(() => {
-    expect run_command("", input) == unread(`line 3: expected "first" or "full", but found short`)
-    expect run_first_names("LM,Dee Walsh,Oz Hart\nNames,first")
-      == unread("line 6: there's already a row for Names")
-    expect run_turns(0, "Names") == unread("line 5: Names takes one value")
-  })
+  expect run_plan(input) == unread(`line 3: expected "first" or "full", but found short`)
+  expect run_first_names("LM,Dee Walsh,Oz Hart\nNames,first")
+    == unread("line 6: there's already a row for Names")
+  expect run_turns(0, "Names") == unread("line 5: Names takes one value")
 }
 
 test "ditto marks don't swallow a position or a limit" with scenarios {
@@ -822,16 +775,12 @@ test "ditto marks don't swallow a position or a limit" with scenarios {
     ),
   )
 
-  with_tool(() => {
-    expect run_command("", input) == unread("{place} has a line break or a control character")
-  })
+  expect run_plan(input) == unread("{place} has a line break or a control character")
 }
 
 test "a second Squad row with no names gets the same refusal with any separator" with scenarios {
   input = "Squad;Ana\nSquad\nReentries;0\nMinutes;10\nGK;Ana\n".replace(";", each(",", ";", "\t"))
-  with_tool(() => {
-    expect run_command("", input) == unread("line 2: there's already a row for Squad")
-  })
+  expect run_plan(input) == unread("line 2: there's already a row for Squad")
 }
 
 test "a pasted name is found however it's typed, and is quoted for any space" with scenarios {
@@ -843,7 +792,7 @@ test "a pasted name is found however it's typed, and is quoted for any space" wi
     GK,D'Arcy,D‘Arcy,Ben
     Bench,Mary Jo,Ben,d'arcy
     """
-  stdout = """
+  card = """
     PERIOD 1 FROM 0 TO 10
       START Ben AT "Left\u{a0}back"
       START D’Arcy AT GK
@@ -863,7 +812,7 @@ test "a pasted name is found however it's typed, and is quoted for any space" wi
     Mary\u{a0}Jo       20          0
 
     """
-  with_tool(() => { expect run_command("", input) == CommandResult { stdout } })
+  expect run_plan(input) == printed(card)
 }
 
 test "another space or apostrophe doesn't hide a reentry" with scenarios {
@@ -875,11 +824,9 @@ test "another space or apostrophe doesn't hide a reentry" with scenarios {
     GK,Mary Jo,Ben,Mary\u{a0}Jo
     """
   input = "Half  reentries,0\nHalf,1\nSquad,D’Arcy,Ben\nMinutes,10,10,10\nGK,D’Arcy,Ben,D'Arcy\n"
-  stderr = "subcard: D’Arcy would reenter 1 time in half 1, and the limit is 0 (period 3)\n"
-  with_tool(() => {
-    expect run_command("", input: twice) == unread("line 3: Mary\u{a0}Jo is in the squad twice")
-    expect run_command("", input) == CommandResult { exit_code: 1, stderr }
-  })
+  expect run_plan(twice) == unread("line 3: Mary\u{a0}Jo is in the squad twice")
+  expect run_plan(input)
+    == over_limit(["D’Arcy would reenter 1 time in half 1, and the limit is 0 (period 3)"])
 }
 
 test "a first name ends at any space, and matches with any apostrophe" with scenarios {
@@ -891,7 +838,7 @@ test "a first name ends at any space, and matches with any apostrophe" with scen
     GK,Dee Walsh,Dee Walsh
     ST,D'Arcy Ames,D’Arcy Bell
     """
-  stdout = """
+  card = """
     PERIOD 1 FROM 0 TO 10
       START Dee AT GK
       START "D’Arcy Ames" AT ST
@@ -908,7 +855,7 @@ test "a first name ends at any space, and matches with any apostrophe" with scen
     D'Arcy Bell       10          0
 
     """
-  with_tool(() => { expect run_command("", input) == CommandResult { stdout } })
+  expect run_plan(input) == printed(card)
 }
 
 test "nothing is printed if the reader disagrees"
@@ -949,15 +896,13 @@ test "every line of a card or a refusal matches a plain model" (
   var rng = random.new(seed)
   game = drawn.game(edit rng, each(any_size, 7, 9, 11), count)
   input = game.typed(edit rng)
-  with_tool(() => {
-    outcome = run_command("", input)
-    if model.refusals(game).is_empty() {
-      expect outcome.exit_code == 0 and outcome.stderr == ""
-      model.expect_card(model.as_called(game), outcome.stdout)
-    } else {
-      expect outcome == CommandResult { exit_code: 1, stderr: model.refusals(game) }
-    }
-  })
+  outcome = run_plan(input)
+  if model.refusals(game).is_empty() {
+    expect outcome.exit_code == 0 and outcome.stderr == ""
+    model.expect_card(model.as_called(game), outcome.stdout)
+  } else {
+    expect outcome == over_limit(model.refusals(game))
+  }
 }
 
 test "a Names row gives just the card that retyping the sheet would" (
@@ -976,10 +921,8 @@ test "a Names row gives just the card that retyping the sheet would" (
 
   input = game.typed(edit rng)
   retyped = model.as_called(game).typed(edit rng)
-  with_tool(() => {
-    outcome = run_command("", input)
-    expect outcome.exit_code == 0 and outcome == run_command("", input: retyped)
-  })
+  outcome = run_plan(input)
+  expect outcome.exit_code == 0 and outcome == run_plan(retyped)
 }
 
 test "the spaces and apostrophes that a sheet is pasted with change nothing but themselves" (
@@ -998,12 +941,10 @@ test "the spaces and apostrophes that a sheet is pasted with change nothing but 
   })
 
   (input, pasted_input) = (game.typed(edit rng), pasted.typed(edit rng))
-  with_tool(() => {
-    (expected, outcome) = (run_command("", input), run_command("", input: pasted_input))
-    expect outcome.exit_code == expected.exit_code and outcome.exit_code != 2
-    expect drawn.plain(outcome.stdout) == drawn.plain(expected.stdout)
-    expect drawn.plain(outcome.stderr) == drawn.plain(expected.stderr)
-  })
+  (expected, outcome) = (run_plan(input), run_plan(pasted_input))
+  expect outcome.exit_code == expected.exit_code and outcome.exit_code != 2
+  expect drawn.plain(outcome.stdout) == drawn.plain(expected.stdout)
+  expect drawn.plain(outcome.stderr) == drawn.plain(expected.stderr)
 }
 
 test "one wrong name on any game's bench is refused, with its line" (
@@ -1026,9 +967,7 @@ test "one wrong name on any game's bench is refused, with its line" (
   line = 1 + rng.below(rows.size + 1)
   rows.insert(line - 1, wrong)
   input = drawn.as_csv(edit rng, rows)
-  with_tool(() => {
-    expect run_command("", input) == unread("line {line}: {name} {complaint}")
-  })
+  expect run_plan(input) == unread("line {line}: {name} {complaint}")
 }
 
 test "any game with the wrong number of players is refused, with its positions" (
@@ -1044,8 +983,5 @@ test "any game with the wrong number of players is refused, with its positions" 
   rows.insert(line - 1, [drawn.retyped(edit rng, "Players"), "{stated}"])
   input = drawn.as_csv(edit rng, rows)
   found = "{size.with_noun("position", "positions")}: {game.positions.join(", ")}"
-  with_tool(() => {
-    expect run_command("", input)
-      == unread("line {line}: Players is {stated}, but the plan has {found}")
-  })
+  expect run_plan(input) == unread("line {line}: Players is {stated}, but the plan has {found}")
 }

@@ -20,8 +20,8 @@ fn reentries(game: Game, part: Int, name: Str) -> List<Int> {
   if spells.is_empty() { [] } else { spells[1..] }
 }
 
-pub fn refusals(game: Game) -> Text {
-  game.squad.flat_map(name => parts(game).filter_map(part => refusal(game, part, name))).join("")
+pub fn refusals(game: Game) -> List<Text> {
+  game.squad.flat_map(name => parts(game).filter_map(part => refusal(game, part, name)))
 }
 
 fn refusal(game: Game, part: Int, name: Str) -> Text? {
@@ -31,8 +31,8 @@ fn refusal(game: Game, part: Int, name: Str) -> Text? {
 
   plural = if periods.size == 1 { "" } else { "s" }
   half = if part == 0 { "" } else { " in half {part}" }
-  "subcard: {name} would reenter {periods.size} time{plural}{half}, and the limit is {limit}"
-    + " (period{plural} {periods.join(", ")})\n"
+  "{name} would reenter {periods.size} time{plural}{half}, and the limit is {limit}"
+    + " (period{plural} {periods.join(", ")})"
 }
 
 fn first_name(name: Str) -> Str {
