@@ -82,17 +82,15 @@ test "a child or a position can't be listed twice under two spellings" (
     ),
   )
 
-  _ = parse(drawn.as_csv(edit rng, rows)) catch mistake {
-    expect mistake.message == complaint
-    return
-  }
-
-  panic("the plan was accepted")
+  (_line, message) = mistake_in(drawn.as_csv(edit rng, rows)).cut_text(": ")
+  expect message == complaint
 }
 
-fn outcome_of(text: Str) -> (Plan?, Mistake?) {
-  plan = parse(text) catch mistake { return (none, mistake) }
-  (plan, none)
+// Both give the same plan, or the same mistake on the same line.
+fn expect_alike(text: Str, other: Str) {
+  mistake = mistake_in(text)
+  expect mistake_in(other) == mistake
+  if mistake == "accepted" { expect parse(other) == parse(text) }
 }
 
 test "the same cells, right or wrong, are read alike with any separator" (
@@ -117,8 +115,8 @@ test "the same cells, right or wrong, are read alike with any separator" (
 
   // Both are typed alike, since a U+FEFF that begins a file isn't part of its first cell.
   var same_rng = copy rng
-  with_commas = outcome_of(drawn.separated_by(edit rng, rows, ","))
-  expect outcome_of(drawn.separated_by(edit same_rng, rows, each(";", "\t"))) == with_commas
+  with_commas = drawn.separated_by(edit rng, rows, ",")
+  expect_alike(with_commas, drawn.separated_by(edit same_rng, rows, each(";", "\t")))
 }
 
 // These rows are the ones that could be taken for the Squad row under the wrong separator.
@@ -126,7 +124,7 @@ test "any few rows around a plan are read alike with any separator, padded or no
   pool: List<Text> = ["", "Squad", "Squad,,", "squad,Cy", "Squad,,Cy", ",Squad", ",Squad,", "Sub"]
   squad = each("Squad,Ana,Ben,Zoë", "Squad", "Squad,,", "")
   text = "{each(pool)}\n{sample.replace("Squad,Ana,Ben,Zoë", squad)}\n{each(pool)}\n{each(pool)}"
-  expect outcome_of(text.replace(",", each(";", "\t"))) == outcome_of(text)
+  expect_alike(text, text.replace(",", each(";", "\t")))
 }
 
 test "the separator is the first of comma, semicolon and tab that gives a Squad row" {
@@ -172,8 +170,10 @@ test "good quotes aren't blamed for a missing Squad row, or for a stray quote ab
 // What's reported for the sample once it has this change.
 fn mistake_after(from: Str, to: Str) -> Text { mistake_in(sample.replace(from, to)) }
 
+// The mistake's line, if it has one, and its message. A good plan gives "accepted".
 fn mistake_in(text: Str) -> Text {
   _ = parse(text) catch mistake {
+    expect not mistake.message.is_empty()
     return if mistake.line is some(line) { "{line}: {mistake.message}" } else { mistake.message }
   }
 
@@ -539,5 +539,5 @@ test "a damaged plan is read or refused, and never panics" (edits: List<(u8, u8?
     if replacement is some(byte) { bytes[at] = byte } else { _ = bytes.remove(at) }
   }
 
-  _ = parse(bytes.utf8_lossy()) catch mistake { expect not mistake.message.is_empty() }
+  expect not mistake_in(bytes.utf8_lossy()).is_empty()
 }

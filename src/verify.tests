@@ -6,28 +6,33 @@ import ./printout
 import ./samples { in_halves, plan_of }
 
 const sample: Plan = plan_of([[0, 1], [2, 0]])
+const halved: Plan = in_halves(plan_of([[0, 1], [2, 1], [0, 1], [1, 2]]), second: 3)
 
-fn check_altered(from: Str, to: Str) {
-  check(sample, printout.of(Card.write(sample)).replace(from, to))
-}
+fn true_card(plan: Plan) -> Text { printout.of(Card.write(plan)) }
 
-test "a true card passes" { check(sample, printout.of(Card.write(sample))) }
+fn check_altered(plan: Plan, from: Str, to: Str) { check(plan, true_card(plan).replace(from, to)) }
+
+test "a true card passes" { check(sample, true_card(sample)) }
 
 test "a card that can't be carried out is caught" {
-  expect check_altered("REPLACE Ben", "REPLACE Dee") fails :unreadable(
+  expect check_altered(sample, "REPLACE Ben", "REPLACE Dee") fails :unreadable(
     "line 8: Dee isn't on the field"
   )
 }
 
 test "a wrong child, position or time is caught" {
-  expect check_altered("WITH Cy", "WITH Dee") fails :periods
-  expect check_altered("SWAP", "# SWAP") fails :periods
-  expect check_altered("TO 20", "TO 20.01") fails :periods
+  expect check_altered(sample, "WITH Cy", "WITH Dee") fails :periods
+  expect check_altered(sample, "SWAP", "# SWAP") fails :periods
+  expect check_altered(sample, "TO 20", "TO 20.01") fails :periods
 }
 
 test "a needless trip to the bench, or a forgotten child, is caught" {
-  expect check_altered("END", "REPLACE Ana WITH Dee\nREPLACE Dee WITH Ana\nEND") fails :tallies
-  expect check_altered(" Flo\n", "\n") fails :tallies
+  expect check_altered(
+    sample,
+    "END",
+    "REPLACE Ana WITH Dee\nREPLACE Dee WITH Ana\nEND",
+  ) fails :tallies
+  expect check_altered(sample, " Flo\n", "\n") fails :tallies
 }
 
 test "a wrong figure or name in the table of minutes is caught" {
@@ -46,22 +51,16 @@ test "a wrong figure or name in the table of minutes is caught" {
     ("Flo          0          0\n", "Flo          0          0\nGus          0          0\n"),
   )
 
-  expect check_altered(from, to) fails :totals
+  expect check_altered(sample, from, to) fails :totals
 }
 
-const halved: Plan = in_halves(plan_of([[0, 1], [2, 1], [0, 1], [1, 2]]), second: 3)
-
-fn check_halves_altered(from: Str, to: Str) {
-  check(halved, printout.of(Card.write(halved)).replace(from, to))
-}
-
-test "a true card with halves passes" { check(halved, printout.of(Card.write(halved))) }
+test "a true card with halves passes" { check(halved, true_card(halved)) }
 
 test "a card has to call each child by their name for the card, and not the squad's" {
   plan = Plan { ..halved, squad: halved.squad.map(name => "{name} Walsh") }
-  check(plan, printout.of(Card.write(plan)))
+  check(plan, true_card(plan))
 
-  in_full = printout.of(Card.write(Plan { ..plan, card_names: plan.squad }))
+  in_full = true_card(Plan { ..plan, card_names: plan.squad })
   expect check(plan, in_full) fails :periods
 }
 
@@ -78,11 +77,11 @@ test "a wrong figure, name or heading in a half's table is caught" {
     ("\n\nHalf 2", "\nHalf 2"),
   )
 
-  expect check_halves_altered(from, to) fails :totals
+  expect check_altered(halved, from, to) fails :totals
 }
 
 test "a half's table that's missing, or one too many, is caught" {
-  text = printout.of(Card.write(halved))
+  text = true_card(halved)
   (without_last, last) = text.cut_text("\nHalf 2  ")
   expect check(halved, without_last) fails :totals
   expect check(halved, "{text}\nHalf 3  {last else ""}") fails :totals
@@ -100,22 +99,22 @@ test "a wrong, missing or misplaced lineup or bench at half time is caught" {
     (lineup, lineup + lineup),
   )
 
-  expect check_halves_altered(from, to) fails :half_time
+  expect check_altered(halved, from, to) fails :half_time
 
-  without = printout.of(Card.write(halved)).replace(lineup, "")
+  without = true_card(halved).replace(lineup, "")
   expect check(halved, without.replace("\nPERIOD 4", lineup + "\nPERIOD 4")) fails :half_time
 }
 
 test "any name that a plan accepts reaches the reader intact" (text: Text, char: Char) {
   name =
     each(text, "a{char}b", `"`, `a "b" #c`, "a  b", "END", "WITH", "a\u{a0}b", "a\u{61c}b", "李 明")
-  cell = `"` + name.replace(`"`, `""`) + `"`
+  cell = drawn.quoted(name)
   source = "Game,{cell}\nReentries,1\nSquad,{cell},Ben,Cy\nMinutes,1,2,3\n"
     + each("", "Half,1,2,3\n")
     + each("", "Names,first\n")
     + "{cell},Cy,Ben,Cy\nST,Ben,{cell},Ben"
   plan = plan_file.parse(source) catch _ { return }
-  check(plan, printout.of(Card.write(plan)))
+  check(plan, true_card(plan))
 }
 
 test "any two children can be told apart on a card with first names" (a: Text, b: Text) {
@@ -128,12 +127,12 @@ test "any two children can be told apart on a card with first names" (a: Text, b
     return
   }
 
-  check(plan, printout.of(Card.write(plan)))
+  check(plan, true_card(plan))
 }
 
 test "the longest game that can be read adds up exactly" {
   plan = plan_file.parse("Reentries,0\nSquad,Ana\nMinutes,92233720368547758,0.07\nGK,Ana,Ana")
-  text = printout.of(Card.write(plan))
+  text = true_card(plan)
   expect text.ends_with("Ana    92233720368547758.07          0\n")
   check(plan, text)
 }
@@ -148,7 +147,7 @@ test "the old writer gives the same lineups, and never a shorter card" {
 
     plan = plan_of([[0, 1, 2, 3], after])
     old_card = League.write(plan.squad, planned_game(plan).periods)
-    new_card = printout.of(Card.write(plan))
+    new_card = true_card(plan)
     expect League.replay(new_card).periods == League.replay(old_card).periods
     expect count_instructions(new_card) <= count_instructions(old_card)
     old_total += count_instructions(old_card)

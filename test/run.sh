@@ -3,6 +3,13 @@
 set -eu
 project=$(dirname "$0")/..
 
+# The plan on standard input has to get this exit code and no card. Its messages go in `refusal`.
+expect_refusal() {
+  code=0
+  "$PROGRAM" > card 2> refusal || code=$?
+  test "$code" = "$1" && test ! -s card
+}
+
 "$PROGRAM" "$project/examples/otters.csv" > card
 diff "$project/examples/otters.card" card
 python3 "$project/legacy/league_cards.py" < card > replayed
@@ -27,10 +34,7 @@ test "$(grep -c REPLACE card)" = 4999
 test "$(grep -c SWAP card)" = 49990
 test "$(grep -cE '^c[0-9]+ +2750 ' card)" = 20
 
-code=0
-rotation 249 | "$PROGRAM" > card 2> refusal || code=$?
-test "$code" = 1
-test ! -s card
+rotation 249 | expect_refusal 1
 periods=$(seq -s ', ' 11 20 5000)
 grep -qx "subcard: c0 would reenter 250 times, and the limit is 249 (periods $periods)" refusal
 
@@ -48,10 +52,7 @@ rotation 250 | "$PROGRAM" > expected
 { rotation 250; bench 11; } | "$PROGRAM" > card
 cmp expected card
 
-code=0
-{ rotation 249; bench 12; } | "$PROGRAM" > card 2> refusal || code=$?
-test "$code" = 2
-test ! -s card
+{ rotation 249; bench 12; } | expect_refusal 2
 grep -qx 'subcard: line 23: c0 is both at p0 and on the bench in period 1' refusal
 
 # The same game as other spreadsheets save it, with a heading over every column.
@@ -62,11 +63,8 @@ for separator in ';' '\t'; do
 done
 
 # However many positions there are, a wrong number of players lists them all.
-code=0
 { printf 'Players,7\nReentries,0\nMinutes,1\nSquad,'; seq -s , 1000; seq 1000 | sed 's/.*/p&,&/'; } \
-  | "$PROGRAM" > card 2> refusal || code=$?
-test "$code" = 2
-test ! -s card
+  | expect_refusal 2
 labels=$(seq -s ', ' -f p%g 1000)
 test "$(cat refusal)" = "subcard: line 1: Players is 7, but the plan has 1,000 positions: $labels"
 
@@ -86,10 +84,7 @@ test "$(grep -c '^  # Half [0-9]* bench: ' card)" = 4999
 test "$(grep -cE '^c[0-9]+ +1 +0$' card)" = 55000
 grep -v '^  # Half ' card | head -n "$(wc -l < expected)" | cmp expected -
 
-code=0
-halves 2500 124 | "$PROGRAM" > card 2> refusal || code=$?
-test "$code" = 1
-test ! -s card
+halves 2500 124 | expect_refusal 1
 periods=$(seq -s ', ' 2511 20 5000)
 line="c0 would reenter 125 times in half 2, and the limit is 124 (periods $periods)"
 test "$(sed -n 2p refusal)" = "subcard: $line"
