@@ -858,6 +858,110 @@ test "a first name ends at any space, and matches with any apostrophe" with scen
   expect run_plan(input) == printed(card)
 }
 
+test "three children who trade positions take two swaps, in a padded sheet" with scenarios {
+  input = "\u{feff}Players,3,,,\r\nReentries,0,,,\r\nSquad,Ana,Ben,Cy,Dee\r\nMinutes,10,15,,\r\n"
+    + "GK,Ana,Ben,,\r\nLB,Ben,Cy,,\r\nST,Cy,Ana,,\r\n"
+  card = """
+    PERIOD 1 FROM 0 TO 10
+      START Ana AT GK
+      START Ben AT LB
+      START Cy AT ST
+      BENCH Dee
+
+    PERIOD 2 FROM 10 TO 25
+      SWAP GK AND LB  # Ben to GK
+      SWAP LB AND ST  # Cy to LB, Ana to ST
+
+    END
+
+    Child  Minutes  Reentries
+    Ana         25          0
+    Ben         25          0
+    Cy          25          0
+    Dee          0          0
+
+    """
+  with_tool(() => {
+    write_file("plan.csv", input)
+    expect run_command("plan.csv") == printed(card)
+  })
+}
+
+test "a child can't have two positions at once" with scenarios {
+  expect run_plan("Reentries,0\nSquad,Ana,Ben,Cy\nMinutes,10,10\nGK,Ana,Ben\nST,Ben,Ben\n")
+    == unread("line 5: Ben is at both GK and ST in period 2")
+}
+
+test "with semicolons, an empty squad or a stray quote above it is named" with scenarios {
+  expect run_plan("Reentries;0\nSquad;;\nMinutes;10\nGK;Ana\n")
+    == unread("line 2: the squad has no names")
+  expect run_plan("Game;\"Otters\"\n\"Re\"entries;0\nSquad;Ana\nMinutes;10\nGK;Ana\n")
+    == unread("line 2: there's text after a cell's closing quote")
+}
+
+test "whole names and first names mix at the kickoff and at a break" with scenarios {
+  input = """
+    Names,first
+    Reentries,0
+    Squad,Sam Lee,Dee Walsh,Sam Park,Oz Hart,Oz
+    Minutes,10,15
+    GK,Sam Lee,Sam Park
+    LM,Oz Hart,Dee Walsh
+    """
+  card = """
+    PERIOD 1 FROM 0 TO 10
+      START "Sam Lee" AT GK
+      START "Oz Hart" AT LM
+      BENCH Dee "Sam Park" Oz
+
+    PERIOD 2 FROM 10 TO 25
+      REPLACE "Sam Lee" WITH "Sam Park"  # Sam Park to GK
+      REPLACE "Oz Hart" WITH Dee         # Dee to LM
+
+    END
+
+    Child     Minutes  Reentries
+    Sam Lee        10          0
+    Dee            15          0
+    Sam Park       15          0
+    Oz Hart        10          0
+    Oz              0          0
+
+    """
+  expect run_plan(input) == printed(card)
+}
+
+test "a huge number is unlimited for a half, but is refused for the game" with scenarios {
+  huge = "99999999999999999999"
+  turns = "Minutes,10,10,5\nGK,Ana,Ben,Ana\n"
+  card = """
+    PERIOD 1 FROM 0 TO 10
+      START Ana AT GK
+      BENCH Ben
+
+    PERIOD 2 FROM 10 TO 20
+      REPLACE Ana WITH Ben  # Ben to GK
+
+    PERIOD 3 FROM 20 TO 25
+      REPLACE Ben WITH Ana  # Ana to GK
+
+    END
+
+    Child  Minutes  Reentries
+    Ana         15          1
+    Ben         10          0
+
+    Half 1  Minutes  Reentries
+    Ana          15          1
+    Ben          10          0
+
+    """
+  expect run_plan("Players,+01\nHalf reentries,{huge}\nSquad,Ana,Ben\nHalf,1\n{turns}")
+    == printed(card)
+  expect run_plan("Reentries,{huge}\nSquad,Ana,Ben\n{turns}")
+    == unread("line 1: expected a number of reentries or \"unlimited\", but found {huge}")
+}
+
 test "nothing is printed if the reader disagrees"
     with Env = FakeEnv.new(),
       Fs, Disk = FakeDisk.new(),
