@@ -47,19 +47,32 @@ fn is_invisible(char: Char) -> Bool {
   unicode.is_default_ignorable(char) and not char.is_unsafe_to_print()
 }
 
-// A cell with nothing to see in it is empty.
+// Whether there's nothing to see in it.
+fn is_blank(text: Str) -> Bool {
+  text.chars.all(char => char.is_space() or is_invisible(char))
+}
+
 fn trimmed(cell: Str) -> Str {
-  if cell.chars.all(char => char.is_space() or is_invisible(char)) {
-    ""
-  } else {
-    unicode.trim(cell)
-  }
+  if is_blank(cell) { "" } else { unicode.trim(cell) }
 }
 
 fn is_line_break(char: Char) -> Bool { char is '\n'..='\r' | '\u{85}' | '\u{2028}' | '\u{2029}' }
 
+// Its cells are trimmed, and the empty ones with which a spreadsheet pads a short row are left off.
 type Row { line: Size, label: Text, key: Text, values: List<Text> }
   claim @key == key_of(@label)
+
+// Returns none if the row is empty.
+fn Row.read(line: Size, cells: [Text]) -> Row? {
+  // A quote that's left open takes in the next row. Trimming the cells first would hide that.
+  for column, cell in cells {
+    if cell.chars.any(is_line_break) { fail unprintable(line, column) }
+  }
+
+  last = try cells.find_last_where(cell => not is_blank(cell))
+  label = trimmed(cells[0])
+  Row { line, label, key: key_of(label), values: cells[1..last + 1].map(cell => trimmed(cell)) }
+}
 
 fn Row.mistake(self, message: Str) -> Mistake { Mistake { line: @line, message } }
 
@@ -272,50 +285,80 @@ spec fn all_sit_out(plan: Plan, names: [Text]) -> Bool {
   }
 }
 
-fn find_separator(text: Str) -> csv.Separator {
-  var errors = List<csv.ParseError>(), squad: Row? = none
-  for separator in separators {
-    squad = find_squad_row(text, separator) catch e {
-      errors.push(e)
-      continue
-    }
+// What's found in the file when it's split at one separator, as far as its Squad row.
+type Finding =
+  | squad
+  | nameless_squad(line: Size, cells: List<Text>)  // As they were typed, with the label first.
+  | no_squad_row
+  | unreadable(csv.ParseError)
 
-    row = squad else continue
-    if row.values.any(cell => not trimmed(cell).is_empty()) { return separator }
+type Attempt { separator: csv.Separator, finding: Finding }
+
+// Returns the first separator that follows a Squad label, or else the likeliest.
+fn choose_separator(text: Str) -> Attempt {
+  var misses = List<Attempt>()
+  for separator in separators {
+    attempt = Attempt { separator, finding: find_squad_row(text, separator) }
 
     // A label with no separator after it doesn't show which one is the file's own.
-    if not row.values.is_empty() { break }
+    if attempt.finding is :squad | :nameless_squad(_, [_, _, ..]) { return attempt }
+    misses.push(attempt)
   }
 
-  // This comes before any other mistake, since the other rows may have no known separator.
-  if squad is some(row) {
-    check_line_breaks(row.line, [row.label] + row.values)
-    fail row.mistake("the squad has no names")
+  likeliest(misses)
+}
+
+// None of these gives the squad a name, so this only decides which mistake is reported.
+fn likeliest(misses: [Attempt]) -> Attempt {
+  proved require not misses.is_empty()
+
+  var best = misses[0]
+  for miss in misses[1..] {
+    if is_likelier(miss.finding, best.finding) { best = miss }
   }
 
-  // If no separator reads to the end, a stray quote or a lone CR may be hiding the Squad row. The
-  // one that gets furthest is likeliest to be the file's own.
-  if errors.size == separators.size and errors.max_by(e => e.line) is some(furthest) {
-    fail csv_mistake(furthest)
-  }
+  best
+}
 
-  fail missing_row(:squad)
+// Whether a later separator's finding is to be believed over an earlier one's.
+fn is_likelier(later: Finding, earlier: Finding) -> Bool {
+  // Of two that can read the file, the later wins. That's for the sake of the tab, which comes last
+  // and which the others take for a space. To them a tab and `Squad` is a Squad row, but it's a row
+  // with an empty label, just as `,Squad` is.
+  :unreadable(error) = later else return true
+
+  // A stray quote or a lone CR may be hiding the Squad row. The separator that gets furthest is
+  // likeliest to be the file's own.
+  earlier is :unreadable(earlier_error) and error.line > earlier_error.line
 }
 
 // This leaves the checks of other rows for later, so that their mistakes can't change the
-// separator. The row's cells aren't trimmed.
-fn find_squad_row(text: Str, separator: csv.Separator) -> Row? {
+// separator.
+fn find_squad_row(text: Str, separator: csv.Separator) -> Finding {
   strict = as_strict_csv(text, separator)
   var reader = csv.reader(strict, separator)
-  while reader.next() {
+  loop {
+    has_row = reader.next() catch e { return :unreadable(e) }
+    if not has_row { return :no_squad_row }
+
     [label, ..] = reader.row else continue
-    key = key_of(label)
-    if key == Heading.squad.key {
-      return Row { line: reader.line, label, key, values: reader.row[1..] }
+    if key_of(label) != Heading.squad.key { continue }
+    if reader.row[1..].all(is_blank) { return :nameless_squad(reader.line, reader.row) }
+    return :squad
+  }
+}
+
+// These mistakes come before any other, since without the squad's names the separator is a guess.
+fn check_squad_found(finding: Finding) {
+  match finding {
+    :squad => {}
+    :unreadable(e) => fail csv_mistake(e)
+    :no_squad_row => fail missing_row(:squad)
+    :nameless_squad(line, cells) => {
+      _ = Row.read(line, cells)  // As in any row, a line break is reported first.
+      fail Mistake { line, message: "the squad has no names" }
     }
   }
-
-  none
 }
 
 fn as_strict_csv(text: Str, separator: csv.Separator) -> Text {
@@ -334,15 +377,10 @@ fn unprintable(line: Size, column: Size) -> Mistake {
   Mistake { line, message: "column {column + 1} has a line break or a control character" }
 }
 
-// A quote that's left open takes in the next row. Trimming the cells first would hide that.
-fn check_line_breaks(line: Size, cells: [Text]) {
-  for column, cell in cells {
-    if cell.chars.any(is_line_break) { fail unprintable(line, column) }
-  }
-}
-
 fn read_sheet(text: Str) -> Sheet {
-  separator = find_separator(text)
+  Attempt { separator, finding } = choose_separator(text)
+  check_squad_found(finding)
+
   strict = as_strict_csv(text, separator)
   var rows = List<Row>(), keys = Set<Text>(), reader = csv.reader(strict, separator)
   while next_row(edit reader) is some(row) {
@@ -359,27 +397,25 @@ fn read_sheet(text: Str) -> Sheet {
   Sheet { rows }
 }
 
-// Skips empty rows, a Game row with no title, and the empty cells with which a spreadsheet pads its
-// shorter rows.
+// Skips empty rows, and a Game row with no title.
 fn next_row(edit reader: csv.Reader) -> Row? {
   loop {
     has_row = reader.next() catch e { fail csv_mistake(e) }
     if not has_row { return none }
 
-    check_line_breaks(reader.line, reader.row)
-    cells: List<Text> = reader.row.map(cell => trimmed(cell))
-    last = cells.find_last_where(cell => not cell.is_empty()) else continue
-    label = cells[0]
-    row = Row { line: reader.line, label, key: key_of(label), values: cells[1..last + 1] }
+    row = Row.read(reader.line, reader.row) else continue
     if row.has_heading(:game) and row.values.is_empty() { continue }
 
-    may_have_gaps = row.is_bench() or row.has_heading(:period) or row.has_heading(:half)
-    for column, cell in cells[..last + 1] {
-      if cell.is_empty() and not may_have_gaps { fail row.mistake("column {column + 1} is empty") }
-      if cell.chars.any(char => char.is_unsafe_to_print()) { fail unprintable(row.line, column) }
-    }
-
+    check_cells(row)
     return row
+  }
+}
+
+fn check_cells(row: Row) {
+  may_have_gaps = row.is_bench() or row.has_heading(:period) or row.has_heading(:half)
+  for column, cell in [row.label] + row.values {
+    if cell.is_empty() and not may_have_gaps { fail row.mistake("column {column + 1} is empty") }
+    if cell.chars.any(char => char.is_unsafe_to_print()) { fail unprintable(row.line, column) }
   }
 }
 
