@@ -3,6 +3,7 @@ import csv
 import unicode
 import ./lineup { Child, has_no_repeats }
 import ./plan { Minutes, Period, Plan, Span, are_halves }
+import ./plan_file/whole_number
 
 pub data Mistake { line: Size?, message: Text }
 
@@ -261,7 +262,7 @@ spec fn has_half_limits(halves: [Span], words: [Text]) -> Bool {
 
 spec fn is_half_limit(word: Str, limit: Size?) -> Bool {
   if limit is some(count) { return word.to_int() == count }
-  unicode.equals_no_case(word, "unlimited") or is_out_of_reach(word)
+  unicode.equals_no_case(word, "unlimited") or whole_number.is_huge(word)
 }
 
 // Each cell names the child who has that row's position in that column's period.
@@ -442,20 +443,27 @@ fn read_game_limit(sheet: Sheet) -> Size? {
   read_limit(row, row.only_value())
 }
 
+// A huge number is no limit in the Half reentries row, though the Reentries row refuses one.
+fn read_half_limit(row: Row, word: Str) -> Size? {
+  if whole_number.read(word) == :huge { none } else { read_limit(row, word) }
+}
+
+// Returns none for `unlimited`.
 fn read_limit(row: Row, word: Str) -> Size? {
   if unicode.equals_no_case(word, "unlimited") { return none }
-  if word.to_int() is some(number) and Size.of(number) is some(limit) { return limit }
-  fail row.mistake("expected a number of reentries or \"unlimited\", but found {word}")
+  match whole_number.read(word) {
+    some(:count(limit)) => limit
+    some(:huge) | none =>
+      fail row.mistake("expected a number of reentries or \"unlimited\", but found {word}")
+  }
 }
 
 // The labels show the coach which row was taken for a position by mistake, or is missing.
 fn check_players(row: Row, positions: [Text]) {
   word = row.only_value()
-  if word.to_int() == positions.size { return }
-
-  // The number stays as text, so that none is too large to report.
-  digits = word.trim_prefix("+")
-  if not digits.bytes.all(byte => byte.is_digit()) or digits.bytes.all(byte => byte == '0') {
+  number = whole_number.read(word)
+  if number == :count(positions.size) { return }
+  if number is none or number == :count(0) {
     fail row.mistake("expected a number of players, 1 or more, but found {word}")
   }
 
@@ -714,17 +722,8 @@ fn limit_halves(edit halves: List<Span>, row: Row) {
   }
 
   for n, edit half in halves {
-    word = row.values[if count == 1 { 0 } else { n }]
-    half.reentry_limit = if is_out_of_reach(word) { none } else { read_limit(row, word) }
+    half.reentry_limit = read_half_limit(row, row.values[if count == 1 { 0 } else { n }])
   }
-}
-
-// No game has so many periods, so such a number limits nobody.
-fn is_out_of_reach(word: Str) -> Bool {
-  if word.to_int() is some(number) { return number > 0 and Size.of(number) is none }
-
-  digits = word.trim_prefix("+")
-  not digits.is_empty() and digits.bytes.all(byte => byte.is_digit())
 }
 
 fn read_periods(rows: [Row], lengths: [Minutes], children: Map<Text, Child>) -> List<Period> {
