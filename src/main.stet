@@ -48,13 +48,15 @@ fn refusal(plan: Plan, over: OverLimit) -> Failure {
   proved require are_breaches(over.breaches, plan)
   claim names_those_over(result.lines, plan)
   claim result.exit == :over_limit and result.lines.size == over.breaches.size
-  claim every n, breach in over.breaches { names(result.lines[n], plan, breach.child, breach.span) }
+  claim every n, breach in over.breaches {
+    is_line_for(result.lines[n], plan, breach.child, breach.span)
+  }
 
   Failure { exit: :over_limit, lines: over.breaches.map(breach => describe(plan, breach)) }
 }
 
 fn describe(plan: Plan, breach: Breach) -> Text {
-  claim names(result, plan, breach.child, breach.span)
+  claim is_line_for(result, plan, breach.child, breach.span)
 
   periods = plan.reentry_periods(breach.child, breach.span)
   times = periods.size.with_noun("time", "times")
@@ -70,7 +72,7 @@ fn listed(periods: [Size]) -> Text {
 }
 
 // The line names the child, and the half if the span is one.
-spec fn names(line: [u8], plan: Plan, child: Child, span: Span) -> Bool {
+spec fn is_line_for(line: [u8], plan: Plan, child: Child, span: Span) -> Bool {
   opaque
 
   name = plan.squad.get(child) else return false
@@ -86,14 +88,15 @@ spec fn names_those_over(lines: [Text], plan: Plan) -> Bool {
 
   misses_nobody = every child in 0..plan.squad.size {
     every span in plan.spans() {
-      not is_over_limit(plan, child, span) or lines.any(line => names(line, plan, child, span))
+      not is_over_limit(plan, child, span)
+        or lines.any(line => is_line_for(line, plan, child, span))
     }
   }
 
   misses_nobody and every line in lines {
     any child in 0..plan.squad.size {
       any span in plan.spans() {
-        is_over_limit(plan, child, span) and names(line, plan, child, span)
+        is_over_limit(plan, child, span) and is_line_for(line, plan, child, span)
       }
     }
   }

@@ -1003,7 +1003,7 @@ test "every line of a card or a refusal matches a plain model" (
   outcome = run_plan(input)
   if model.refusals(game).is_empty() {
     expect outcome.exit_code == 0 and outcome.stderr == ""
-    model.expect_card(model.as_called(game), outcome.stdout)
+    model.expect_card(model.with_card_names(game), outcome.stdout)
   } else {
     expect outcome == over_limit(model.refusals(game))
   }
@@ -1024,7 +1024,7 @@ test "a Names row gives just the card that retyping the sheet would" (
   }
 
   input = game.typed(edit rng)
-  retyped = model.as_called(game).typed(edit rng)
+  retyped = model.with_card_names(game).typed(edit rng)
   outcome = run_plan(input)
   expect outcome.exit_code == 0 and outcome == run_plan(retyped)
 }

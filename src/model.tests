@@ -41,24 +41,24 @@ fn first_name(name: Str) -> Str {
 
 fn is_same(a: Str, b: Str) -> Bool { unicode.equals_no_case(drawn.plain(a), drawn.plain(b)) }
 
-fn answers_to(name: Str, call: Str) -> Bool {
-  if not name.contains(",") { return is_same(first_name(name), call) }
-  unicode.words(name.replace(",", " ")).any(word => is_same(word, call))
+fn answers_to(name: Str, word: Str) -> Bool {
+  if not name.contains(",") { return is_same(first_name(name), word) }
+  unicode.words(name.replace(",", " ")).any(own => is_same(own, word))
 }
 
-fn called(game: Game, name: Str) -> Text {
+fn card_name(game: Game, name: Str) -> Text {
   first = first_name(name)
   is_shared = game.squad.any(other => other != name and answers_to(other, first))
   if game.uses_first_names and not is_shared { first } else { name }
 }
 
 // The game as it would be if the coach had typed each name as the card is to print it.
-pub fn as_called(game: Game) -> Game {
+pub fn with_card_names(game: Game) -> Game {
   Game {
     ..game,
     uses_first_names: false,
-    squad: game.squad.map(name => called(game, name)),
-    lineups: game.lineups.map(lineup => lineup.map(name => called(game, name))),
+    squad: game.squad.map(name => card_name(game, name)),
+    lineups: game.lineups.map(lineup => lineup.map(name => card_name(game, name))),
   }
 }
 

@@ -27,7 +27,7 @@ pub data Plan {
   title: Text?,
   reentry_limit: Size?,    // For each child, over the game. It's none if reentries are unlimited.
   squad: List<Text>,       // Whole names, which are those that a message gives.
-  card_names: List<Text>,  // What the card and its tables call each child in the squad.
+  card_names: List<Text>,  // Each child's name on the card and in its tables.
   positions: List<Text>,
   periods: List<Period>,
   halves: List<Span> = [],  // It's empty if the plan doesn't give them.

@@ -135,7 +135,7 @@ pub fn parse(text: Str) -> Plan {
   // A name can mean only one child.
   claim if succeeds { result.squad.all_distinct(name => key_of(name)) }
 
-  // The card never calls two children the same.
+  // No two children have the same card name.
   claim if succeeds { result.card_names.all_distinct(name => name) }
 
   sheet = read_sheet(text)
@@ -223,9 +223,9 @@ spec fn has_values(plan: Plan, heading: Heading, values: [Text]) -> Bool {
 }
 
 // Each child has their first name, unless another child would answer to it too.
-spec fn are_shortened(names: [Text], squad: [Text]) -> Bool {
-  names.size == squad.size and every child, name in squad {
-    names[child] == if has_namesake(squad, child) { name } else { first_name(name) }
+spec fn are_shortened(card_names: [Text], squad: [Text]) -> Bool {
+  card_names.size == squad.size and every child, name in squad {
+    card_names[child] == if has_namesake(squad, child) { name } else { first_name(name) }
   }
 }
 
@@ -506,44 +506,44 @@ fn shortened(squad: [Text]) -> List<Text> {
   claim if squad.all_distinct(name => key_of(name)) { result.all_distinct(name => name) }
 
   // The wrong child can't go on because a name was shortened.
-  claim every child, call in result {
-    call == squad[child]
-      or every other, name in squad { other == child or not answers_to(name, key_of(call)) }
+  claim every child, card_name in result {
+    card_name == squad[child]
+      or every other, name in squad { other == child or not answers_to(name, key_of(card_name)) }
   }
 
-  shared = shared_calls(squad)
-  var names = List<Text>()
+  shared = shared_keys(squad)
+  var card_names = List<Text>()
   for child, name in squad {
-    invariant names.size == child and every done, call in names {
-      call == if has_namesake(squad, done) { squad[done] } else { first_name(squad[done]) }
+    invariant card_names.size == child and every done, card_name in card_names {
+      card_name == if has_namesake(squad, done) { squad[done] } else { first_name(squad[done]) }
     }
 
     first = first_name(name)
     is_taken = shared.has(key_of(first))
     prove answers_to(name, key_of(first))
     prove is_taken == has_namesake(squad, child)
-    names.push(if is_taken { name } else { first })
+    card_names.push(if is_taken { name } else { first })
   }
 
-  names
+  card_names
 }
 
-// The keys of the calls that several children answer to.
-fn shared_calls(squad: [Text]) -> Set<Text> {
+// The keys that several children answer to.
+fn shared_keys(squad: [Text]) -> Set<Text> {
   claim never panics
   claim every key: Text { result.has(key) == is_shared(squad, squad.size, key) }
 
-  var heard = Set<Text>(), shared = Set<Text>()
+  var seen = Set<Text>(), shared = Set<Text>()
   for child, name in squad {
     invariant every key: Text {
-      heard.has(key) == any earlier in 0..child { answers_to(squad[earlier], key) }
+      seen.has(key) == any earlier in 0..child { answers_to(squad[earlier], key) }
     }
 
     invariant every key: Text { shared.has(key) == is_shared(squad, child, key) }
 
-    calls = calls_for(name)
-    shared.extend(calls.filter(key => heard.has(key)))
-    heard.extend(calls)
+    keys = keys_answered_to(name)
+    shared.extend(keys.filter(key => seen.has(key)))
+    seen.extend(keys)
   }
 
   shared
@@ -557,27 +557,34 @@ spec fn is_shared(squad: [Text], count: Int, key: Text) -> Bool {
   }
 }
 
-// The keys of all the calls that a child of this name answers to.
-fn calls_for(name: Str) -> List<Text> {
+// The keys of all that a child of this name answers to.
+fn keys_answered_to(name: Str) -> List<Text> {
   claim every key: Text { result.has(key) == answers_to(name, key) }
 
   first = first_name(name)
   if first != name { return [key_of(first)] }
 
+  // With a comma, any word may be the first name.
   words = word_keys(name)
-  [key_of(name)] + if name.has(',') { words[..] } else { words.first_items(1) }
+  if name.has(',') { return [key_of(name)] + words }
+
+  // The name is one word, or has nothing to see before its first space. In that case it stays
+  // whole, but the child still answers to the first word that can be seen.
+  [key_of(name)] + words.first_items(1)
 }
 
-// A name with a comma may begin with the surname, as "Reyes, Eli" does, so it stays whole.
+// A name stays whole if it has a comma, since it may begin with the surname, as "Reyes, Eli" does.
+// It also stays whole if there's nothing to see before its first space, as when it's pasted with a
+// zero-width space in front, since the card would then show no name at all.
 fn first_name(name: Str) -> Text {
   claim never panics
   claim result == name or result == first_word(name)
   claim result == name or first_word(result) == result
   claim (result == name)
-    == (name.has(',') or first_word(name) == name or trimmed(first_word(name)).is_empty())
+    == (name.has(',') or first_word(name) == name or is_blank(first_word(name)))
 
   first = first_word(name)
-  if name.has(',') or trimmed(first).is_empty() { name } else { first }
+  if name.has(',') or is_blank(first) { name } else { first }
 }
 
 // All that comes before the first space of any kind.

@@ -48,7 +48,7 @@ test "a drawn game is read exactly, however it's typed" (
   var rng = random.new(seed)
   game = drawn.game(edit rng, size, count)
   plan = parse(game.typed(edit rng))
-  expect plan.card_names == model.as_called(game).squad
+  expect plan.card_names == model.with_card_names(game).squad
   expect game == drawn.Game {
     ..game,
     title: plan.title,
@@ -446,7 +446,7 @@ test "Reentries may be left out only beside Half reentries" {
     == "2: Reentries takes one value"
 }
 
-// What the card calls this squad's children, in a plan whose first line is `row`.
+// This squad's card names, in a plan whose first line is `row`.
 fn card_names(squad: [Text], row: Str = "Names,first") -> List<Text> {
   cells = squad.map(name => drawn.quoted(name))
   parse("{row}\nReentries,0\nSquad,{cells.join(",")}\nMinutes,10\nGK,{cells[0]}").card_names
@@ -493,7 +493,7 @@ test "children keep their whole names if their first names match, as names do" {
   expect card_names([other, "Zoë Lee", "Zoë Ito"]) == [other, "Zoë Lee", "Zoë Ito"]
 }
 
-test "a child isn't shortened to a call that one with a whole name would answer" {
+test "a child isn't shortened to a word that one with a whole name would answer to" {
   other: Text = each("Sam Lee, Jr.", "Lee, Sam", "Lee,\u{a0}SAM", "\u{200b} Sam Lee")
   expect card_names([other, "Sam Park", "Oz Hart"]) == [other, "Sam Park", "Oz"]
   expect card_names(["Sam Park", other]) == ["Sam Park", other]
