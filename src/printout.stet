@@ -9,16 +9,17 @@ pub fn of(card: Card) -> Text {
   claim never panics
 
   plan = card.plan
-  var text = "", clock: Minutes = 0, half = 1
+  var text = "", clock: Minutes = 0
+  var next_half = 1  // An index into plan.halves. The first half's lineup is the kickoff's.
   if plan.title is some(title) { text.add("GAME {word(title)}\n\n") }
   for n, period in plan.periods {
     invariant clock.units == plan.periods[..n].sum(done => done.minutes.units)
 
     text.add("PERIOD {n + 1} FROM {number(clock)} TO {number(clock + period.minutes)}\n")
     text.add(if n == 0 { kickoff(plan) } else { break_before(card, n) })
-    if plan.halves.get(half) is some(next) and next.from == n {
-      half += 1
+    if plan.halves.get(next_half) is some(span) and span.from == n and span.half is some(half) {
       text.add(half_time(plan, half, n))
+      next_half += 1
     }
 
     text.add("\n")

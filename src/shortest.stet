@@ -7,7 +7,7 @@
 //   places that each instruction touches. That makes at most one follower for each instruction.
 // - A direct instruction finishes with one position, which can then be a group by itself. So each
 //   uses up a follower, and there can't be more of them than the other list has instructions.
-import ./lineup { Child, Instruction, followed, replayed }
+import ./lineup { Child, Instruction, followed, has_no_repeats, replayed }
 
 // No shorter list of instructions leads from one lineup to the other.
 pub spec fn is_shortest(before: [Child], after: [Child], steps: [Instruction]) -> Bool {
@@ -35,7 +35,7 @@ pub spec fn are_direct(before: [Child], after: [Child], steps: [Instruction]) ->
 }
 
 pub proof fn direct_is_shortest(before: [Child], after: [Child], steps: [Instruction]) {
-  require are_all_different(before), are_all_different(after), before.size == after.size
+  require has_no_repeats(before), has_no_repeats(after), before.size == after.size
   require replayed(before, steps) == after, are_direct(before, after, steps)
   claim is_shortest(before, after, steps)
 
@@ -44,12 +44,6 @@ pub proof fn direct_is_shortest(before: [Child], after: [Child], steps: [Instruc
   } by {
     joining_adds_followers(before, other, after)
     splitting_uses_followers(before, after, steps, after, joined_by(before, other))
-  }
-}
-
-spec fn are_all_different(field: [Child]) -> Bool {
-  every i in 0..field.size {
-    every j in 0..field.size { i == j or field[i] != field[j] }
   }
 }
 
@@ -150,7 +144,7 @@ proof fn any_step(
 }
 
 proof fn joining_adds_followers(before: [Child], steps: [Instruction], field: [Child]) {
-  require are_all_different(before), replayed(before, steps) == field
+  require has_no_repeats(before), replayed(before, steps) == field
   claim are_groups(joined_by(before, steps))
   claim stay_within(joined_by(before, steps), before, field)
   claim followers(joined_by(before, steps)) <= steps.size
@@ -187,10 +181,10 @@ proof fn direct_step(
   next: [Child],
   leaders: [Int],
 ) {
-  require are_all_different(field), are_all_different(after)
+  require has_no_repeats(field), has_no_repeats(after)
   require followed(field, step) == next, is_direct(field, after, step)
   require are_groups(leaders), stay_within(leaders, field, after)
-  claim are_all_different(next)
+  claim has_no_repeats(next)
   claim are_groups(split_at(leaders, field, step))
   claim stay_within(split_at(leaders, field, step), next, after)
   claim followers(split_at(leaders, field, step)) == followers(leaders) - 1
@@ -209,10 +203,10 @@ proof fn splitting_uses_followers(
   field: [Child],
   leaders: [Int],
 ) {
-  require are_all_different(before), are_all_different(after)
+  require has_no_repeats(before), has_no_repeats(after)
   require replayed(before, steps) == field, are_direct(before, after, steps)
   require are_groups(leaders), stay_within(leaders, before, after)
-  claim are_all_different(field)
+  claim has_no_repeats(field)
   claim are_groups(split_by(leaders, before, steps))
   claim stay_within(split_by(leaders, before, steps), field, after)
   claim followers(split_by(leaders, before, steps)) == followers(leaders) - steps.size
