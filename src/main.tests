@@ -1,4 +1,6 @@
-// These tests run the real main, with the real Python reader, on a simulated machine.
+// These tests run the real main, with the real Python reader, on a simulated machine. Those of
+// one subject, such as the bench or halves, are beside its code in plan_file/, and use these
+// helpers.
 import random
 import system { FakeDisk, FakeEnv, FakeLog, FakeStdout }
 import server/scenarios { CommandResult, run_command, write_file }
@@ -7,22 +9,28 @@ import ./league { Game, League }
 import ./model
 
 const otters: [u8] = embed "../examples/otters.csv"
+
 const otters_card: [u8] = embed "../examples/otters.card"
 
 fn with_tool(scene: fn()) { scenarios.run(main, autostart: false, scene) }
 
 // Runs the command with this plan on its standard input.
-fn run_plan(input: Str) -> CommandResult {
+pub fn run_plan(input: Str) -> CommandResult {
   var outcome = CommandResult {}
   with_tool(() => { outcome = run_command("", input) })
   outcome
 }
 
-fn printed(card: Str) -> CommandResult { CommandResult { stdout: card } }
+// Ana and Ben take turns in goal, and `rows` begin on line 5.
+pub fn run_turns(limit: Int, rows: Str) -> CommandResult {
+  run_plan("Reentries,{limit}\nSquad,Ana,Ben\nMinutes,10,10,10\nGK,Ana,Ben,Ana\n{rows}\n")
+}
 
-fn over_limit(lines: [Text]) -> CommandResult { refused(1, lines) }
+pub fn printed(card: Str) -> CommandResult { CommandResult { stdout: card } }
 
-fn unread(message: Str) -> CommandResult { refused(2, [message]) }
+pub fn over_limit(lines: [Text]) -> CommandResult { refused(1, lines) }
+
+pub fn unread(message: Str) -> CommandResult { refused(2, [message]) }
 
 fn refused(exit_code: u8, lines: [Text]) -> CommandResult {
   CommandResult { exit_code, stderr: lines.map(line => "subcard: {line}\n").join("") }
@@ -61,11 +69,6 @@ test "a command line that can't be read" with scenarios {
     expect run_command("a b")
       == unread("too many arguments for [PLAN]: expected at most 1 (see --help)")
   })
-}
-
-// Ana and Ben take turns in goal, and `rows` begin on line 5.
-fn run_turns(limit: Int, rows: Str) -> CommandResult {
-  run_plan("Reentries,{limit}\nSquad,Ana,Ben\nMinutes,10,10,10\nGK,Ana,Ben,Ana\n{rows}\n")
 }
 
 test "time on the bench isn't time played" with scenarios {
@@ -783,52 +786,6 @@ test "a second Squad row with no names gets the same refusal with any separator"
   expect run_plan(input) == unread("line 2: there's already a row for Squad")
 }
 
-test "a pasted name is found however it's typed, and is quoted for any space" with scenarios {
-  input = """
-    Reentries,1
-    Squad,Ben,D’Arcy,Mary\u{a0}Jo
-    Minutes,10,10,10
-    Left\u{a0}back,Ben,Mary Jo,mary  jo
-    GK,D'Arcy,D‘Arcy,Ben
-    Bench,Mary Jo,Ben,d'arcy
-    """
-  card = """
-    PERIOD 1 FROM 0 TO 10
-      START Ben AT "Left\u{a0}back"
-      START D’Arcy AT GK
-      BENCH "Mary\u{a0}Jo"
-
-    PERIOD 2 FROM 10 TO 20
-      REPLACE Ben WITH "Mary\u{a0}Jo"  # Mary\u{a0}Jo to Left\u{a0}back
-
-    PERIOD 3 FROM 20 TO 30
-      REPLACE D’Arcy WITH Ben  # Ben to GK
-
-    END
-
-    Child    Minutes  Reentries
-    Ben           20          1
-    D’Arcy        20          0
-    Mary\u{a0}Jo       20          0
-
-    """
-  expect run_plan(input) == printed(card)
-}
-
-test "another space or apostrophe doesn't hide a reentry" with scenarios {
-  twice = """
-    Players,1
-    Reentries,0
-    Squad,Mary Jo,Ben,Mary\u{a0}Jo
-    Minutes,10,10,10
-    GK,Mary Jo,Ben,Mary\u{a0}Jo
-    """
-  input = "Half  reentries,0\nHalf,1\nSquad,D’Arcy,Ben\nMinutes,10,10,10\nGK,D’Arcy,Ben,D'Arcy\n"
-  expect run_plan(twice) == unread("line 3: Mary\u{a0}Jo is in the squad twice")
-  expect run_plan(input)
-    == over_limit(["D’Arcy would reenter 1 time in half 1, and the limit is 0 (period 3)"])
-}
-
 test "a first name ends at any space, and matches with any apostrophe" with scenarios {
   input = """
     Names,first
@@ -1027,28 +984,6 @@ test "a Names row gives just the card that retyping the sheet would" (
   retyped = model.with_card_names(game).typed(edit rng)
   outcome = run_plan(input)
   expect outcome.exit_code == 0 and outcome == run_plan(retyped)
-}
-
-test "the spaces and apostrophes that a sheet is pasted with change nothing but themselves" (
-  seed: u64,
-  size: TeamSize,
-  count: PeriodCount,
-) with scenarios {
-  var rng = random.new(seed)
-  game = drawn.game(edit rng, size, count)
-  var pasted = copy game
-  for edit name in pasted.squad { name = drawn.respaced(edit rng, name) }
-  for edit position in pasted.positions { position = drawn.respaced(edit rng, position) }
-  if edit pasted.title is some(title) { title = drawn.respaced(edit rng, title) }
-  pasted.lineups = game.lineups.map(lineup => {
-    lineup.map(name => pasted.squad[game.squad.find(name) else panic("it's in the squad")])
-  })
-
-  (input, pasted_input) = (game.typed(edit rng), pasted.typed(edit rng))
-  (expected, outcome) = (run_plan(input), run_plan(pasted_input))
-  expect outcome.exit_code == expected.exit_code and outcome.exit_code != 2
-  expect drawn.plain(outcome.stdout) == drawn.plain(expected.stdout)
-  expect drawn.plain(outcome.stderr) == drawn.plain(expected.stderr)
 }
 
 test "one wrong name on any game's bench is refused, with its line" (

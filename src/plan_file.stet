@@ -3,6 +3,7 @@ import csv
 import unicode
 import ./lineup { Child, has_no_repeats }
 import ./plan { Minutes, Period, Plan, Span, are_halves }
+import ./plan_file/spelling { is_blank, key_of, trimmed }
 import ./plan_file/whole_number
 
 pub data Mistake { line: Size?, message: Text }
@@ -26,36 +27,6 @@ const bench_words: List<Text> = [
   "bench", "sub", "subs", "substitute", "substitutes", "reserve", "reserves", "rest", "resting",
   "out", "off",
 ]
-
-// Cells that a coach would read as the same words have the same key.
-fn key_of(cell: Str) -> Text {
-  var seen = ""
-  for char in cell.chars {
-    if char.is_space() {
-      if not seen.ends_with(" ") { seen.push(' ') }
-    } else if char is '’' | '‘' {
-      seen.push('\'')
-    } else if not is_invisible(char) {
-      seen.push_char(char)
-    }
-  }
-
-  unicode.name_key(seen)
-}
-
-// A mark of direction doesn't count, since it changes how the text around it reads.
-fn is_invisible(char: Char) -> Bool {
-  unicode.is_default_ignorable(char) and not char.is_unsafe_to_print()
-}
-
-// Whether there's nothing to see in it.
-fn is_blank(text: Str) -> Bool {
-  text.chars.all(char => char.is_space() or is_invisible(char))
-}
-
-fn trimmed(cell: Str) -> Str {
-  if is_blank(cell) { "" } else { unicode.trim(cell) }
-}
 
 fn is_line_break(char: Char) -> Bool { char is '\n'..='\r' | '\u{85}' | '\u{2028}' | '\u{2029}' }
 

@@ -1,15 +1,7 @@
 import random
 import ./drawn { PeriodCount, TeamSize }
 import ./model
-
-const sample = """
-  Game,Otters v Herons
-  Reentries,1
-  Squad,Ana,Ben,Zoë
-  Minutes,10,12.5
-  GK,Ana,Ben
-  ST,Ben,Zoë
-  """
+import ./plan_file/sample_plans { card_names_of, five_periods, mistake_after, mistake_in, sample }
 
 test "a plan is read" {
   expect parse(sample) == Plan {
@@ -62,28 +54,6 @@ test "a drawn game is read exactly, however it's typed" (
     ),
     half_limits: plan.halves.map(span => span.reentry_limit.map(limit => Int(limit))),
   }
-}
-
-test "a child or a position can't be listed twice under two spellings" (
-  seed: u64,
-  size: TeamSize,
-  count: PeriodCount,
-) {
-  var rng = random.new(seed)
-  game = drawn.game(edit rng, size, count)
-  child = drawn.retyped(edit rng, drawn.one_of(edit rng, game.squad))
-  position = drawn.retyped(edit rng, drawn.one_of(edit rng, game.positions))
-
-  (rows, complaint): (List<List<Text>>, Text) = each(
-    (game.rows(edit rng) + [[position]], "there's already a row for {position}"),
-    (
-      drawn.Game { ..game, squad: game.squad + [child] }.rows(edit rng),
-      "{child} is in the squad twice",
-    ),
-  )
-
-  (_line, message) = mistake_in(drawn.as_csv(edit rng, rows)).cut_text(": ")
-  expect message == complaint
 }
 
 // Both give the same plan, or the same mistake on the same line.
@@ -167,19 +137,6 @@ test "good quotes aren't blamed for a missing Squad row, or for a stray quote ab
     == "2: there's text after a cell's closing quote"
 }
 
-// What's reported for the sample once it has this change.
-fn mistake_after(from: Str, to: Str) -> Text { mistake_in(sample.replace(from, to)) }
-
-// The mistake's line, if it has one, and its message. A good plan gives "accepted".
-fn mistake_in(text: Str) -> Text {
-  _ = parse(text) catch mistake {
-    expect not mistake.message.is_empty()
-    return if mistake.line is some(line) { "{line}: {mistake.message}" } else { mistake.message }
-  }
-
-  "accepted"
-}
-
 test "mistakes in rows are reported" {
   expect mistake_after(sample, "") == "the plan has no Squad row"
   expect mistake_after("Reentries,1", "") == "the plan has no Reentries row"
@@ -223,11 +180,6 @@ test "mistakes in names are reported" {
     == "4: IŞIK isn't in the squad"
   expect mistake_after("GK,Ana,Ben", "GK,Ana") == "5: GK has 1 name for 2 periods"
   expect mistake_after("10,12.5", "10") == "5: GK has 2 names for 1 period"
-}
-
-test "other names that look alike are still two children" {
-  squad: List<Text> = ["Mary-Jo", "Mary–Jo", "Mary Jo", "MaryJo", "D'Arcy", "Dʼarcy", "D`Arcy"]
-  expect card_names(squad, "Names,full") == squad
 }
 
 test "each word for the bench is known, in any case and with any number" {
@@ -373,11 +325,6 @@ test "a line break is refused at either end of any cell, or as a cell of its own
     == "{n + 1}: column {column + 1} has a line break or a control character"
 }
 
-// A game of five periods, in which `rows` begin on line 1.
-fn five_periods(rows: Str) -> Text {
-  "{rows}\nReentries,1\nSquad,Ana\nMinutes,5,5,5,5,5\nGK,Ana,Ana,Ana,Ana,Ana"
-}
-
 test "a Half row may have empty cells and stop short" {
   row = each("Half,1,1,2,2,2", "HALF,1,,2,,,,,", "half,1,1,2", "Half,01,,+2,,2")
   expect parse(five_periods(row)).halves
@@ -446,16 +393,10 @@ test "Reentries may be left out only beside Half reentries" {
     == "2: Reentries takes one value"
 }
 
-// This squad's card names, in a plan whose first line is `row`.
-fn card_names(squad: [Text], row: Str = "Names,first") -> List<Text> {
-  cells = squad.map(name => drawn.quoted(name))
-  parse("{row}\nReentries,0\nSquad,{cells.join(",")}\nMinutes,10\nGK,{cells[0]}").card_names
-}
-
 test "a Names row and its value may be in any case" {
   label = each("Names", "NAMES", "na\u{200b}mes")
-  expect card_names(["Dee Walsh"], "{label},{each("first", "FIRST", " First ,,")}") == ["Dee"]
-  expect card_names(["Dee Walsh"], "{label},{each("full", "Full")}") == ["Dee Walsh"]
+  expect card_names_of(["Dee Walsh"], "{label},{each("first", "FIRST", " First ,,")}") == ["Dee"]
+  expect card_names_of(["Dee Walsh"], "{label},{each("full", "Full")}") == ["Dee Walsh"]
 }
 
 test "any other Names row is refused" {
@@ -478,30 +419,31 @@ test "a first name ends at the first space of any kind" {
     (`"JJ" Hart`, `"JJ"`),
   )
 
-  expect card_names([name]) == [first]
+  expect card_names_of([name]) == [first]
 }
 
 test "a name stays whole if it has a comma, no space, or nothing to see before one" {
   name: Text = each("Reyes, Eli", "Eli Reyes, Jr", "de la Cruz,Ana", "Zoë", "\u{200b} Ana Reyes")
-  expect card_names([name]) == [name]
+  expect card_names_of([name]) == [name]
 }
 
 test "children keep their whole names if their first names match, as names do" {
   other: Text =
     each("Zoë Park", "Zoë", "ZOË Park", "Zoe\u{308} Park", "Zoë\u{200b} Park", "Zoë\u{a0}Park")
-  expect card_names(["Zoë Lee", "Oz Hart", other]) == ["Zoë Lee", "Oz", other]
-  expect card_names([other, "Zoë Lee", "Zoë Ito"]) == [other, "Zoë Lee", "Zoë Ito"]
+  expect card_names_of(["Zoë Lee", "Oz Hart", other]) == ["Zoë Lee", "Oz", other]
+  expect card_names_of([other, "Zoë Lee", "Zoë Ito"]) == [other, "Zoë Lee", "Zoë Ito"]
 }
 
 test "a child isn't shortened to a word that one with a whole name would answer to" {
   other: Text = each("Sam Lee, Jr.", "Lee, Sam", "Lee,\u{a0}SAM", "\u{200b} Sam Lee")
-  expect card_names([other, "Sam Park", "Oz Hart"]) == [other, "Sam Park", "Oz"]
-  expect card_names(["Sam Park", other]) == ["Sam Park", other]
+  expect card_names_of([other, "Sam Park", "Oz Hart"]) == [other, "Sam Park", "Oz"]
+  expect card_names_of(["Sam Park", other]) == ["Sam Park", other]
 }
 
 test "first names that are only alike are still used" {
-  expect card_names(["Zoë Lee", "Zoe Lee", "Zo Lee", "Zoë-Ann Lee", "Zoëy Lee-Ito, Jr", "Lee Zoë"])
-    == ["Zoë", "Zoe", "Zo", "Zoë-Ann", "Zoëy Lee-Ito, Jr", "Lee"]
+  expect card_names_of([
+    "Zoë Lee", "Zoe Lee", "Zo Lee", "Zoë-Ann Lee", "Zoëy Lee-Ito, Jr", "Lee Zoë",
+  ]) == ["Zoë", "Zoe", "Zo", "Zoë-Ann", "Zoëy Lee-Ito, Jr", "Lee"]
 }
 
 test "a limit has to be a count" {
