@@ -761,26 +761,6 @@ test "a wrong or second Names row is refused, even if the plan is over the limit
   expect run_turns(0, "Names") == unread("line 5: Names takes one value")
 }
 
-test "ditto marks don't swallow a position or a limit" with scenarios {
-  (input, place): (Text, Text) = each(
-    (
-      "Reentries,0\nSquad,Ana,Ben,Cy\nMinutes,10,10\nPeriod,First half,\"\nGK,Ana,\"\nST,Ben,Cy\n",
-      "line 4: column 3",
-    ),
-    (
-      "Players;1\nReentries;1\nSquad;Ana;Ben\nMinutes;10;10;10\nHalf;1\nPeriod;Q1;Q2;\"\n"
-        + "Half reentries;0\"\nGK;Ana;Ben;Ana\n",
-      "line 6: column 4",
-    ),
-    (
-      "Game,\"\nGK,Ana,Ben,Ana\"\nReentries,0\nSquad,Ana,Ben,Cy\nMinutes,10,10,10\nST,Cy,Cy,Cy\n",
-      "line 1: column 2",
-    ),
-  )
-
-  expect run_plan(input) == unread("{place} has a line break or a control character")
-}
-
 test "a second Squad row with no names gets the same refusal with any separator" with scenarios {
   input = "Squad;Ana\nSquad\nReentries;0\nMinutes;10\nGK;Ana\n".replace(";", each(",", ";", "\t"))
   expect run_plan(input) == unread("line 2: there's already a row for Squad")

@@ -3,22 +3,9 @@ import csv
 import unicode
 import ./lineup { Child, has_no_repeats }
 import ./plan { Minutes, Period, Plan, Span, are_halves }
-import ./plan_file/spelling { is_blank, key_of, trimmed }
+import ./plan_file/row { Heading, Mistake, Row, missing_row, unprintable }
+import ./plan_file/spelling { is_blank, key_of }
 import ./plan_file/whole_number
-
-pub data Mistake { line: Size?, message: Text }
-
-table Heading    | label: Str       | key: Str {
-  game           | "Game"           | "game"
-  players        | "Players"        | "players"
-  reentries      | "Reentries"      | "reentries"
-  squad          | "Squad"          | "squad"
-  names          | "Names"          | "names"
-  period         | "Period"         | "period"
-  half           | "Half"           | "half"
-  half_reentries | "Half reentries" | "half reentries"
-  minutes        | "Minutes"        | "minutes"
-}
 
 // In the order in which they're tried.
 const separators: List<csv.Separator> = [',', ';', '\t']
@@ -28,39 +15,15 @@ const bench_words: List<Text> = [
   "out", "off",
 ]
 
-fn is_line_break(char: Char) -> Bool { char is '\n'..='\r' | '\u{85}' | '\u{2028}' | '\u{2029}' }
-
-// Its cells are trimmed, and the empty ones with which a spreadsheet pads a short row are left off.
-type Row { line: Size, label: Text, key: Text, values: List<Text> }
-  claim @key == key_of(@label)
-
-// Returns none if the row is empty.
-fn Row.read(line: Size, cells: [Text]) -> Row? {
-  // A quote that's left open takes in the next row. Trimming the cells first would hide that.
-  for column, cell in cells {
-    if cell.chars.any(is_line_break) { fail unprintable(line, column) }
-  }
-
-  last = try cells.find_last_where(cell => not is_blank(cell))
-  label = trimmed(cells[0])
-  Row { line, label, key: key_of(label), values: cells[1..last + 1].map(cell => trimmed(cell)) }
-}
-
-fn Row.mistake(self, message: Str) -> Mistake { Mistake { line: @line, message } }
-
-fn Row.has_heading(self, heading: Heading) -> Bool { @key == heading.key }
-
-fn Row.is_headed(self) -> Bool { Heading.all.any(heading => @has_heading(heading)) }
-
 // "Sub #2" lists children who sit out, but "Outside back" doesn't.
-fn Row.is_bench(self) -> Bool {
+fn is_bench(row: Row) -> Bool {
   bench_words.any(word => {
-    @key.strip_prefix(word) is some(rest)
+    row.key.strip_prefix(word) is some(rest)
       and rest.chars.all(char => char.is_space() or char == '#' or char.is_digit())
   })
 }
 
-fn Row.is_position(self) -> Bool { not @is_headed() and not @is_bench() }
+fn is_position(row: Row) -> Bool { not row.is_headed() and not is_bench(row) }
 
 // The rows of the file, in order.
 type Sheet { rows: List<Row> }
@@ -68,7 +31,7 @@ type Sheet { rows: List<Row> }
 
 spec fn only_bench_repeats(rows: [Row]) -> Bool {
   every at, row in rows {
-    row.is_bench() or every earlier in 0..at { rows[earlier].key != row.key }
+    is_bench(row) or every earlier in 0..at { rows[earlier].key != row.key }
   }
 }
 
@@ -81,14 +44,14 @@ pub fn parse(text: Str) -> Plan {
       and has_headed_rows(result, sheet.rows)
       and has_position_rows(
         result,
-        sheet.rows.filter(row => not row.is_headed() and not row.is_bench()),
+        sheet.rows.filter(row => not row.is_headed() and not is_bench(row)),
       )
   }
 
   // Nobody plays while they're listed on the bench.
   claim if succeeds {
     read_sheet(text) returns sheet and every row in sheet.rows {
-      if row.is_bench() { all_sit_out(result, row.values) }
+      if is_bench(row) { all_sit_out(result, row.values) }
     }
   }
 
@@ -119,7 +82,7 @@ pub fn parse(text: Str) -> Plan {
   var halves = if sheet.find(:half) is some(row) { read_halves(row, lengths.size) } else { [] }
   if sheet.find(:half_reentries) is some(row) { limit_halves(edit halves, row) }
 
-  places = sheet.rows.filter(row => row.is_position())
+  places = sheet.rows.filter(row => is_position(row))
   if places.is_empty() {
     fail Mistake { line: none, message: "the plan has no positions" }
   }
@@ -138,7 +101,7 @@ pub fn parse(text: Str) -> Plan {
 
   plan = Plan { title, reentry_limit, squad: squad.values, card_names, positions, periods, halves }
   for row in sheet.rows {
-    if row.is_bench() { check_bench(row, plan, children) }
+    if is_bench(row) { check_bench(row, plan, children) }
   }
 
   plan
@@ -341,14 +304,6 @@ fn csv_mistake(e: csv.ParseError) -> Mistake {
   Mistake { line: e.line, message: "{e.kind.message()}" }
 }
 
-fn missing_row(heading: Heading) -> Mistake {
-  Mistake { line: none, message: "the plan has no {heading.label} row" }
-}
-
-fn unprintable(line: Size, column: Size) -> Mistake {
-  Mistake { line, message: "column {column + 1} has a line break or a control character" }
-}
-
 fn read_sheet(text: Str) -> Sheet {
   Attempt { separator, finding } = choose_separator(text)
   check_squad_found(finding)
@@ -359,7 +314,7 @@ fn read_sheet(text: Str) -> Sheet {
     invariant every earlier in rows { keys.has(earlier.key) }
 
     is_new = keys.add(row.key)
-    if not is_new and not row.is_bench() {
+    if not is_new and not is_bench(row) {
       fail row.mistake("there's already a row for {row.label}")
     }
 
@@ -384,7 +339,7 @@ fn next_row(edit reader: csv.Reader) -> Row? {
 }
 
 fn check_cells(row: Row) {
-  may_have_gaps = row.is_bench() or row.has_heading(:period) or row.has_heading(:half)
+  may_have_gaps = is_bench(row) or row.has_heading(:period) or row.has_heading(:half)
   for column, cell in [row.label] + row.values {
     if cell.is_empty() and not may_have_gaps { fail row.mistake("column {column + 1} is empty") }
     if cell.chars.any(char => char.is_unsafe_to_print()) { fail unprintable(row.line, column) }
@@ -401,11 +356,6 @@ fn Sheet.find(self, heading: Heading) -> Row? {
 }
 
 fn Sheet.row(self, heading: Heading) -> Row { @find(heading) else fail missing_row(heading) }
-
-fn Row.only_value(self) -> Text {
-  [value] = @values else fail @mistake("{@label} takes one value")
-  value
-}
 
 fn read_game_limit(sheet: Sheet) -> Size? {
   if sheet.find(:reentries) is none and sheet.find(:half_reentries) is not none { return none }

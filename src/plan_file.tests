@@ -281,50 +281,6 @@ test "a heading over the columns needs its label, and can't come twice" {
   expect mistake_after("GK", "Period\nperiod,Q1\nGK") == "6: there's already a row for period"
 }
 
-test "a quote that's left open in a Period row doesn't swallow a position" {
-  expect mistake_after("GK,Ana,Ben", "Period,\"Q1\nGK,Ana,Ben\"")
-    == "5: column 2 has a line break or a control character"
-}
-
-test "a file is never accepted if a cell's quotes span its lines" (
-  seed: u64,
-  size: TeamSize,
-  count: PeriodCount,
-) {
-  var rng = random.new(seed)
-  game = drawn.game(edit rng, size, count)
-  rows = game.rows(edit rng)
-  separator = each(",", ";", "\t")
-  typed = drawn.separated_by(edit rng, rows, separator)
-  lines: List<Text> = typed.lines().map(line => line)
-
-  // Each row in turn opens a quote in a cell of its own, which the end of the next row closes.
-  for n in 1..lines.size {
-    var damaged = copy lines
-    damaged[n - 1] += separator + `"`
-    damaged[n] = damaged[n].replace(`"`, "") + `"`
-    expect mistake_in(damaged.join("\n")) != "accepted"
-  }
-}
-
-test "a line break is refused at either end of any cell, or as a cell of its own" (
-  seed: u64,
-  size: TeamSize,
-  count: PeriodCount,
-) {
-  var rng = random.new(seed)
-  game = drawn.game(edit rng, size, count)
-  var rows = game.rows(edit rng)
-  mark = each("\n", "\r\n", "\r", "\u{b}", "\u{c}", "\u{85}", "\u{2028}", "\u{2029}")
-  n = rng.below(rows.size)
-  column = rng.below(rows[n].size + 2)
-  rows[n].grow_to(column + 1, "")
-  cell = rows[n][column]
-  rows[n][column] = if rng.below(2) == 0 { mark + cell } else { cell + mark }
-  expect mistake_in(drawn.as_csv(edit rng, rows))
-    == "{n + 1}: column {column + 1} has a line break or a control character"
-}
-
 test "a Half row may have empty cells and stop short" {
   row = each("Half,1,1,2,2,2", "HALF,1,,2,,,,,", "half,1,1,2", "Half,01,,+2,,2")
   expect parse(five_periods(row)).halves

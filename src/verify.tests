@@ -2,6 +2,7 @@
 import ./card { Card }
 import ./drawn
 import ./plan_file
+import ./plan_file/row { Mistake }
 import ./printout
 import ./samples { in_halves, plan_of }
 
@@ -123,7 +124,7 @@ test "any two children can be told apart on a card with first names" (a: Text, b
   cells = squad.map(name => drawn.quoted(name)).join(",")
   source = "Names,first\nReentries,0\nHalf,1,2\nMinutes,1,2\nSquad,{cells}\nGK,{cells}"
   plan = plan_file.parse(source) catch _ {
-    expect plan_file.parse(source.trim_prefix("Names,first")) fails plan_file.Mistake { .. }
+    expect plan_file.parse(source.trim_prefix("Names,first")) fails Mistake { .. }
     return
   }
 
