@@ -71,108 +71,6 @@ test "a command line that can't be read" with scenarios {
   })
 }
 
-test "time on the bench isn't time played" with scenarios {
-  card = """
-    PERIOD 1 FROM 0 TO 10
-      START Ana AT GK
-      BENCH Ben
-
-    PERIOD 2 FROM 10 TO 20
-      REPLACE Ana WITH Ben  # Ben to GK
-
-    PERIOD 3 FROM 20 TO 30
-      REPLACE Ben WITH Ana  # Ana to GK
-
-    END
-
-    Child  Minutes  Reentries
-    Ana         20          1
-    Ben         10          0
-
-    """
-  expect run_turns(1, "Bench,Ben,Ana,Ben") == printed(card)
-}
-
-test "listing the bench doesn't hide a reentry" with scenarios {
-  input = """
-    Game,U10 Saturday
-    Reentries,1
-    Squad,Ana,Ben,Cy,Dee,Eli,Fay,Gus,Hal,Ivy
-    Minutes,10,10,10,10,10
-    GK,Ana,Ana,Ben,Ben,Ben
-    LB,Ben,Hal,Hal,Ana,Ana
-    RB,Cy,Ivy,Cy,Ivy,Cy
-    LM,Dee,Dee,Ivy,Dee,Dee
-    CM,Eli,Eli,Eli,Hal,Eli
-    RM,Fay,Fay,Fay,Fay,Hal
-    ST,Gus,Gus,Gus,Gus,Ivy
-    Sub 1,Hal,Ben,Ana,Cy,Fay
-    Sub 2,Ivy,Cy,Dee,Eli,Gus
-    """
-  expect run_turns(0, "Bench,Ben,Ana,Ben")
-    == over_limit(["Ana would reenter 1 time, and the limit is 0 (period 3)"])
-
-  expect run_plan(input)
-    == over_limit(["Cy would reenter 2 times, and the limit is 1 (periods 3, 5)"])
-}
-
-// A spreadsheet starts each file with a byte-order mark, so two that are joined have one inside.
-// The other marks come with text that's pasted from a web page or a message.
-test "a character that can't be seen doesn't turn the bench into a position" with scenarios {
-  label = each("\u{feff}Bench", "Bench\u{200b}", "Sub\u{ad}stitute", "Sub \u{2060}1")
-  expect run_turns(0, "{label},Ben,Ana,Ben")
-    == over_limit(["Ana would reenter 1 time, and the limit is 0 (period 3)"])
-
-  expect run_turns(1, "{label},Ben,Ana,Ben") == run_turns(1, "")
-}
-
-test "bench rows may come anywhere, repeat, have gaps and stop short" with scenarios {
-  input = """
-    SUB #1,,ben
-    Reentries,0
-    Squad,Ana,Ben,Cy,Dee
-    out,Cy
-    Minutes,10,12.5
-    GK,Ana,Ana
-    Out,Cy,Dee
-    Outside back,Ben,Cy
-    Bench2,,
-    """
-  card = """
-    PERIOD 1 FROM 0 TO 10
-      START Ana AT GK
-      START Ben AT "Outside back"
-      BENCH Cy Dee
-
-    PERIOD 2 FROM 10 TO 22.5
-      REPLACE Ben WITH Cy  # Cy to Outside back
-
-    END
-
-    Child  Minutes  Reentries
-    Ana       22.5          0
-    Ben         10          0
-    Cy        12.5          0
-    Dee          0          0
-
-    """
-  expect run_plan(input) == printed(card)
-}
-
-test "a wrong bench row is refused, whether or not the plan is over the limit" with scenarios {
-  limit = each(0, 1)
-  expect run_turns(limit, "Resting,,Ben")
-    == unread("line 5: Ben is both at GK and on the bench in period 2")
-  expect run_turns(limit, "Subs,Ben,Anna") == unread("line 5: Anna isn't in the squad")
-  expect run_turns(limit, "Reserve,,,,Ben")
-    == unread("line 5: Ben is on the bench after the last period")
-}
-
-test "a plan with only a bench has no positions" with scenarios {
-  expect run_plan("Reentries,1\nSquad,Ana,Ben\nMinutes,10\nBench,Ana\n")
-    == unread("the plan has no positions")
-}
-
 test "a Players row catches attackers who were taken for the bench" with scenarios {
   input = """
     Players,3
@@ -964,29 +862,6 @@ test "a Names row gives just the card that retyping the sheet would" (
   retyped = model.with_card_names(game).typed(edit rng)
   outcome = run_plan(input)
   expect outcome.exit_code == 0 and outcome == run_plan(retyped)
-}
-
-test "one wrong name on any game's bench is refused, with its line" (
-  seed: u64,
-  size: TeamSize,
-  count: PeriodCount,
-) with scenarios {
-  var rng = random.new(seed)
-  game = drawn.game(edit rng, size, count)
-  (n, at) = (rng.below(count), rng.below(size))
-  (period, name, complaint): (Int, Text, Text) = each(
-    (n, game.lineups[n][at], "is both at {game.positions[at]} and on the bench in period {n + 1}"),
-    (n, "Stranger", "isn't in the squad"),
-    (count + n, drawn.one_of(edit rng, game.squad), "is on the bench after the last period"),
-  )
-
-  var rows = game.rows(edit rng), wrong = game.bench_row(edit rng)
-  wrong.grow_to(period + 2, "")
-  wrong[period + 1] = name
-  line = 1 + rng.below(rows.size + 1)
-  rows.insert(line - 1, wrong)
-  input = drawn.as_csv(edit rng, rows)
-  expect run_plan(input) == unread("line {line}: {name} {complaint}")
 }
 
 test "any game with the wrong number of players is refused, with its positions" (

@@ -3,25 +3,14 @@ import csv
 import unicode
 import ./lineup { Child, has_no_repeats }
 import ./plan { Minutes, Period, Plan, Span, are_halves }
+import ./plan_file/bench { all_sit_out, check_bench, is_bench }
 import ./plan_file/row { Heading, Mistake, Row, missing_row, unprintable }
 import ./plan_file/spelling { is_blank, key_of }
+import ./plan_file/squad { index_squad, read_child }
 import ./plan_file/whole_number
 
 // In the order in which they're tried.
 const separators: List<csv.Separator> = [',', ';', '\t']
-
-const bench_words: List<Text> = [
-  "bench", "sub", "subs", "substitute", "substitutes", "reserve", "reserves", "rest", "resting",
-  "out", "off",
-]
-
-// "Sub #2" lists children who sit out, but "Outside back" doesn't.
-fn is_bench(row: Row) -> Bool {
-  bench_words.any(word => {
-    row.key.strip_prefix(word) is some(rest)
-      and rest.chars.all(char => char.is_space() or char == '#' or char.is_digit())
-  })
-}
 
 fn is_position(row: Row) -> Bool { not row.is_headed() and not is_bench(row) }
 
@@ -210,16 +199,6 @@ spec fn has_position_rows(plan: Plan, rows: [Row]) -> Bool {
   }
 }
 
-// Each name is that of a child in the squad who has no position in that column's period.
-spec fn all_sit_out(plan: Plan, names: [Text]) -> Bool {
-  every n, name in names {
-    name.is_empty()
-      or n < plan.periods.size and any child, known in plan.squad {
-        key_of(known) == key_of(name) and not plan.plays(child, n)
-      }
-  }
-}
-
 // What's found in the file when it's split at one separator, as far as its Squad row.
 type Finding =
   | squad
@@ -390,25 +369,6 @@ fn check_players(row: Row, positions: [Text]) {
 
   found = positions.size.with_noun("position", "positions")
   fail row.mistake("Players is {word}, but the plan has {found}: {positions.join(", ")}")
-}
-
-spec fn is_index(children: Map<Text, Child>, squad: [Text]) -> Bool {
-  every key, child in children { child < squad.size and key_of(squad[child]) == key }
-}
-
-// Returns each child by their name's key.
-fn index_squad(row: Row) -> Map<Text, Child> {
-  claim if succeeds { row.values.all_distinct(name => key_of(name)) }
-  claim if succeeds { is_index(result, row.values) }
-
-  var children = Map<Text, Child>()
-  for child, name in row.values {
-    key = key_of(name)
-    if children.has(key) { fail row.mistake("{name} is in the squad twice") }
-    children[key] = child
-  }
-
-  children
 }
 
 fn read_card_names(sheet: Sheet, squad: [Text]) -> List<Text> {
@@ -709,25 +669,4 @@ fn read_lineup(rows: [Row], period: Size, children: Map<Text, Child>) -> List<Ch
   }
 
   lineup
-}
-
-fn read_child(row: Row, name: Str, children: Map<Text, Child>) -> Child {
-  children.get(key_of(name)) else fail row.mistake("{name} isn't in the squad")
-}
-
-// A bench row adds nothing to the plan, but has to agree with it.
-fn check_bench(row: Row, plan: Plan, children: Map<Text, Child>) {
-  proved require is_index(children, plan.squad)
-  claim if succeeds { all_sit_out(plan, row.values) }
-
-  for n, name in row.values {
-    if name.is_empty() { continue }
-
-    child = read_child(row, name, children)
-    period =
-      plan.periods.get(n) else fail row.mistake("{name} is on the bench after the last period")
-    if period.lineup.find(child) is some(at) {
-      fail row.mistake("{name} is both at {plan.positions[at]} and on the bench in period {n + 1}")
-    }
-  }
 }

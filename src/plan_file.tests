@@ -171,77 +171,6 @@ test "lines can't end in a lone CR" {
   expect mistake_after("\n", "\r") == "1: a CR isn't followed by an LF"
 }
 
-test "mistakes in names are reported" {
-  expect mistake_after("Squad,Ana", "Squad,Ana,ana") == "3: ana is in the squad twice"
-  expect mistake_after("Squad,Ana", "Squad,Zoë Lee,Zoë  Lee") == "3: Zoë  Lee is in the squad twice"
-  expect mistake_after("GK,Ana", "GK,Anna") == "5: Anna isn't in the squad"
-  expect mistake_after("ST,Ben,Zoë", "ST,Ben,Ben") == "6: Ben is at both GK and ST in period 2"
-  expect mistake_after("Zoë\nMinutes", "Zoë,Işık\nBench,IŞIK\nMinutes")
-    == "4: IŞIK isn't in the squad"
-  expect mistake_after("GK,Ana,Ben", "GK,Ana") == "5: GK has 1 name for 2 periods"
-  expect mistake_after("10,12.5", "10") == "5: GK has 2 names for 1 period"
-}
-
-test "each word for the bench is known, in any case and with any number" {
-  word = each(
-    "Bench",
-    "Sub",
-    "Subs",
-    "Substitute",
-    "Substitutes",
-    "Reserve",
-    "Reserves",
-    "Rest",
-    "Resting",
-    "Out",
-    "Off",
-  )
-  label = each(word, word.lower_ascii(), word.upper_ascii())
-    + each("", "1", " #2", "#", " 0 # 3456789", "\u{a0}1")
-  expect parse("{sample}\n{label},Zoë,Ana") == parse(sample)
-}
-
-test "any other label makes a position" {
-  label = each(
-    "Outside back",
-    "Offense",
-    "Benches",
-    "Subs bench",
-    "On the bench",
-    "Sideline",
-    "Sub A",
-    "Sub 1a",
-    "Sub-1",
-    "Sub 1.",
-    "Sub:",
-    "1 Sub",
-    "#Sub",
-    "S ub",
-    "Sub ²",
-    "Sub ٣",
-    "#9",
-    "Player",
-    "Period 1",
-    "Left half",
-    "Half 1",
-    "half_reentries",
-    "Name",
-    "Names 1",
-  )
-  expect parse("{sample}\n{label},Zoë,Ana").positions == ["GK", "ST", label]
-}
-
-test "a bench row may repeat a label and a child" {
-  expect parse("Bench,Zoë\n{sample}\nBench,Zoë,Ana\nBench") == parse(sample)
-}
-
-test "a bench row needs a label, and can't hold a control character" {
-  expect mistake_after("GK", "Bench,Zoë\n,,Ana\nGK") == "6: column 1 is empty"
-  expect mistake_after("GK", "\u{200b},Zoë,Ana\nGK") == "5: column 1 is empty"
-  expect mistake_after("GK", "Bench,,A\u{1b}na\nGK")
-    == "5: column 3 has a line break or a control character"
-}
-
 test "a mark that changes the text's direction is refused, though it can't be seen" {
   mark = each("\u{61c}", "\u{200e}", "\u{200f}", "\u{202e}", "\u{2066}")
   expect mistake_after("GK", "Bench,{each("", "Zoë")}{mark}\nGK")
