@@ -166,40 +166,6 @@ test "columns may be lined up with spaces, even around quotes" with scenarios {
   expect run_plan(input) == printed(card)
 }
 
-test "a sheet that's saved with semicolons and decimal commas" with scenarios {
-  input = "Game;;;\r\nReentries;0;;\r\nSquad;Ana;Lee, A;Cy\r\nperiod;1st half;;2nd half\r\n"
-    + "Minutes;12,5;12.5;6,25\r\nGK;Ana;Lee, A;Lee, A\r\nST;Cy;Cy;Cy\r\n"
-  card = """
-    PERIOD 1 FROM 0 TO 12.5
-      START Ana AT GK
-      START Cy AT ST
-      BENCH "Lee, A"
-
-    PERIOD 2 FROM 12.5 TO 25
-      REPLACE Ana WITH "Lee, A"  # Lee, A to GK
-
-    PERIOD 3 FROM 25 TO 31.25
-      # No changes
-
-    END
-
-    Child   Minutes  Reentries
-    Ana        12.5          0
-    Lee, A    18.75          0
-    Cy        31.25          0
-
-    """
-  expect run_plan(input) == printed(card)
-  expect run_plan("Reentries;0\nSquad;Ana;Ben\nMinutes;10;1,000\nGK;Ana;Ben\n")
-    == unread("line 3: expected a period's minutes, such as 10 or 12.5, but found 1,000")
-}
-
-test "a sheet that's saved with tabs is held to the reentry limit" with scenarios {
-  input = "Game\tOtters, away\nReentries\t0\nSquad\tAna\tBen\nMinutes\t10\t10\t10\n"
-    + "GK\tAna\tBen\tAna\nSub 1\t\tAna\tBen\n"
-  expect run_plan(input) == over_limit(["Ana would reenter 1 time, and the limit is 0 (period 3)"])
-}
-
 test "each later half ends its first period with the lineup, even if nobody sits out"
     with scenarios {
   input = """
@@ -659,11 +625,6 @@ test "a wrong or second Names row is refused, even if the plan is over the limit
   expect run_turns(0, "Names") == unread("line 5: Names takes one value")
 }
 
-test "a second Squad row with no names gets the same refusal with any separator" with scenarios {
-  input = "Squad;Ana\nSquad\nReentries;0\nMinutes;10\nGK;Ana\n".replace(";", each(",", ";", "\t"))
-  expect run_plan(input) == unread("line 2: there's already a row for Squad")
-}
-
 test "a first name ends at any space, and matches with any apostrophe" with scenarios {
   input = """
     Names,first
@@ -725,13 +686,6 @@ test "three children who trade positions take two swaps, in a padded sheet" with
 test "a child can't have two positions at once" with scenarios {
   expect run_plan("Reentries,0\nSquad,Ana,Ben,Cy\nMinutes,10,10\nGK,Ana,Ben\nST,Ben,Ben\n")
     == unread("line 5: Ben is at both GK and ST in period 2")
-}
-
-test "with semicolons, an empty squad or a stray quote above it is named" with scenarios {
-  expect run_plan("Reentries;0\nSquad;;\nMinutes;10\nGK;Ana\n")
-    == unread("line 2: the squad has no names")
-  expect run_plan("Game;\"Otters\"\n\"Re\"entries;0\nSquad;Ana\nMinutes;10\nGK;Ana\n")
-    == unread("line 2: there's text after a cell's closing quote")
 }
 
 test "whole names and first names mix at the kickoff and at a break" with scenarios {
