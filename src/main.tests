@@ -101,71 +101,6 @@ test "a team can't have 0 players" with scenarios {
   expect run_plan(input) == unread("line 1: expected a number of players, 1 or more, but found 0")
 }
 
-test "the numbers of the periods aren't taken for shirt numbers" with scenarios {
-  input = """
-    Reentries,1
-    Squad,1,2,3,4,5
-    Period,1,2,3
-    Minutes,10,10,10
-    GK,4,4,4
-    ST,2,5,2
-    Bench,5,2,5
-    Players,2
-    """
-  card = """
-    PERIOD 1 FROM 0 TO 10
-      START 4 AT GK
-      START 2 AT ST
-      BENCH 1 3 5
-
-    PERIOD 2 FROM 10 TO 20
-      REPLACE 2 WITH 5  # 5 to ST
-
-    PERIOD 3 FROM 20 TO 30
-      REPLACE 5 WITH 2  # 2 to ST
-
-    END
-
-    Child  Minutes  Reentries
-    1            0          0
-    2           20          1
-    3            0          0
-    4           30          0
-    5           10          0
-
-    """
-  expect run_plan(input) == printed(card)
-}
-
-test "columns may be lined up with spaces, even around quotes" with scenarios {
-  input = """
-    Game,      "Otters; away, at noon"
-    Reentries, 0
-    Squad,     Ana,    "Lee, A" , Cy;D
-    Minutes,   "7,5",  10
-    GK,        Ana,    "Lee, A"
-    """
-  card = """
-    GAME "Otters; away, at noon"
-
-    PERIOD 1 FROM 0 TO 7.5
-      START Ana AT GK
-      BENCH "Lee, A" Cy;D
-
-    PERIOD 2 FROM 7.5 TO 17.5
-      REPLACE Ana WITH "Lee, A"  # Lee, A to GK
-
-    END
-
-    Child   Minutes  Reentries
-    Ana         7.5          0
-    Lee, A       10          0
-    Cy;D          0          0
-
-    """
-  expect run_plan(input) == printed(card)
-}
-
 test "each later half ends its first period with the lineup, even if nobody sits out"
     with scenarios {
   input = """

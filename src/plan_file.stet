@@ -1,28 +1,15 @@
 // Reads a plan from CSV. A row's first cell is a heading, a word for the bench or else a position.
-import csv
 import unicode
 import ./lineup { Child, has_no_repeats }
 import ./plan { Minutes, Period, Plan, Span, are_halves }
 import ./plan_file/bench { all_sit_out, check_bench, is_bench }
-import ./plan_file/row { Heading, Mistake, Row, missing_row, unprintable }
-import ./plan_file/separator {
-  Attempt, as_strict_csv, check_squad_found, choose_separator, csv_mistake,
-}
+import ./plan_file/row { Heading, Mistake, Row }
+import ./plan_file/sheet { Sheet, read_sheet }
 import ./plan_file/spelling { is_blank, key_of }
 import ./plan_file/squad { index_squad, read_child }
 import ./plan_file/whole_number
 
 fn is_position(row: Row) -> Bool { not row.is_headed() and not is_bench(row) }
-
-// The rows of the file, in order.
-type Sheet { rows: List<Row> }
-  claim only_bench_repeats(@rows)
-
-spec fn only_bench_repeats(rows: [Row]) -> Bool {
-  every at, row in rows {
-    is_bench(row) or every earlier in 0..at { rows[earlier].key != row.key }
-  }
-}
 
 pub fn parse(text: Str) -> Plan {
   claim never panics
@@ -198,59 +185,6 @@ spec fn has_position_rows(plan: Plan, rows: [Row]) -> Bool {
       }
   }
 }
-
-fn read_sheet(text: Str) -> Sheet {
-  Attempt { separator, finding } = choose_separator(text)
-  check_squad_found(finding)
-
-  strict = as_strict_csv(text, separator)
-  var rows = List<Row>(), keys = Set<Text>(), reader = csv.reader(strict, separator)
-  while next_row(edit reader) is some(row) {
-    invariant every earlier in rows { keys.has(earlier.key) }
-
-    is_new = keys.add(row.key)
-    if not is_new and not is_bench(row) {
-      fail row.mistake("there's already a row for {row.label}")
-    }
-
-    rows.push(row)
-  }
-
-  Sheet { rows }
-}
-
-// Skips empty rows, and a Game row with no title.
-fn next_row(edit reader: csv.Reader) -> Row? {
-  loop {
-    has_row = reader.next() catch e { fail csv_mistake(e) }
-    if not has_row { return none }
-
-    row = Row.read(reader.line, reader.row) else continue
-    if row.has_heading(:game) and row.values.is_empty() { continue }
-
-    check_cells(row)
-    return row
-  }
-}
-
-fn check_cells(row: Row) {
-  may_have_gaps = is_bench(row) or row.has_heading(:period) or row.has_heading(:half)
-  for column, cell in [row.label] + row.values {
-    if cell.is_empty() and not may_have_gaps { fail row.mistake("column {column + 1} is empty") }
-    if cell.chars.any(char => char.is_unsafe_to_print()) { fail unprintable(row.line, column) }
-  }
-}
-
-fn Sheet.find(self, heading: Heading) -> Row? {
-  claim if result is some(found) { @rows.has(found) and found.has_heading(heading) }
-  claim every row in @rows {
-    if row.has_heading(heading) { result == row }
-  }
-
-  @rows.first_where(row => row.has_heading(heading))
-}
-
-fn Sheet.row(self, heading: Heading) -> Row { @find(heading) else fail missing_row(heading) }
 
 fn read_game_limit(sheet: Sheet) -> Size? {
   if sheet.find(:reentries) is none and sheet.find(:half_reentries) is not none { return none }

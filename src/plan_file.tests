@@ -14,22 +14,9 @@ test "a plan is read" {
   }
 }
 
-test "padding, case, the form of an accent and the order of rows don't matter" {
-  untidy = "\u{feff}GK, ANA ,ben,\r\n,,,\r\nST,Ben,Zoe\u{308},\r\nminutes,10.00,12.5,\r\n\r\n"
-    + "SQUAD,Ana,Ben,Zoë\r\nreentries,1,,\r\ngame,\"Otters v Herons\",,\r\n"
-  expect parse(untidy) == parse(sample)
-}
-
 test "the title may be left out, and reentries may be unlimited" {
   plan = parse(sample.replace("Game,Otters v Herons\nReentries,1", "Reentries,Unlimited"))
   expect plan == Plan { ..parse(sample), title: none, reentry_limit: none }
-}
-
-test "a Game row with no title is the same as none, even beside another Game row" {
-  untitled = each("Game", "game,,,", `Game,""`, "Game, \u{200b}")
-  expect parse(sample.replace("Game,Otters v Herons", untitled))
-    == Plan { ..parse(sample), title: none }
-  expect parse("{untitled}\n{sample}\n{untitled}") == parse(sample)
 }
 
 test "a drawn game is read exactly, however it's typed" (
@@ -56,46 +43,6 @@ test "a drawn game is read exactly, however it's typed" (
   }
 }
 
-test "mistakes in rows are reported" {
-  expect mistake_after(sample, "") == "the plan has no Squad row"
-  expect mistake_after("Reentries,1", "") == "the plan has no Reentries row"
-  expect mistake_after("Squad", "Team") == "the plan has no Squad row"
-  expect mistake_after("Minutes,10,12.5", "") == "the plan has no Minutes row"
-  expect mistake_after("GK,Ana,Ben\nST,Ben,Zoë", "") == "the plan has no positions"
-  expect mistake_after("ST", "gk") == "6: there's already a row for gk"
-  expect mistake_after("Game", "Reentries") == "2: there's already a row for Reentries"
-  expect mistake_after(" v ", ",") == "1: Game takes one value"
-  expect mistake_after("Game", "Game,") == "1: column 2 is empty"
-  expect mistake_after("GK,Ana", "GK,") == "5: column 2 is empty"
-  expect mistake_after("GK", "\"GK\nEND\"") == "5: column 1 has a line break or a control character"
-  expect mistake_after("ST", "\"ST") == "6: a quote isn't closed"
-  expect mistake_after("Otters", "\"Otters") == "1: a quote isn't closed"
-}
-
-test "spaces outside a cell's quotes are ignored" {
-  (before, after) = (each("", "  ", "\t"), each("", "  ", "\t"))
-  spaced = sample.replace("Otters v Herons", "{before}\"Otters, away\"{after}")
-  expect parse(spaced) == Plan { ..parse(sample), title: "Otters, away" }
-}
-
-test "any other stray quote is refused" {
-  expect mistake_after("GK,Ana", "GK,{each(`A"na`, `Ana"`, ` x "Ana"`)}")
-    == "5: an unquoted cell contains a quote"
-  expect mistake_after("GK,Ana", "GK,{each(`"An"a`, ` "An" a`, ` "An" "a"`)}")
-    == "5: there's text after a cell's closing quote"
-  expect mistake_after("GK,Ana", `GK, "Ana`) == "5: a quote isn't closed"
-}
-
-test "lines can't end in a lone CR" {
-  expect mistake_after("\n", "\r") == "1: a CR isn't followed by an LF"
-}
-
-test "a mark that changes the text's direction is refused, though it can't be seen" {
-  mark = each("\u{61c}", "\u{200e}", "\u{200f}", "\u{202e}", "\u{2066}")
-  expect mistake_after("GK", "Bench,{each("", "Zoë")}{mark}\nGK")
-    == "5: column 2 has a line break or a control character"
-}
-
 test "a Players row that agrees changes nothing" {
   expect parse("{sample}\nPlayers,{each("2", "02", "+2", " 2 ,,")}") == parse(sample)
 }
@@ -117,16 +64,6 @@ test "a Players row that disagrees is refused, however large its number" {
 test "a Players row notices that the last row is lost" {
   expect mistake_after("ST,Ben,Zoë", "Players,2")
     == "6: Players is 2, but the plan has 1 position: GK"
-}
-
-test "a Period row changes nothing, whatever its cells" {
-  cells = each("", ",Q1,Q2", ",Q1", ",,Q2", ",Q1,Q2,,Extra time", ",Zoë,Ana", ",Ana,Ana")
-  expect parse("{sample}\nPeriod{cells}") == parse(sample)
-}
-
-test "a heading over the columns needs its label, and can't come twice" {
-  expect mistake_after("GK", ",Q1,Q2\nGK") == "5: column 1 is empty"
-  expect mistake_after("GK", "Period\nperiod,Q1\nGK") == "6: there's already a row for period"
 }
 
 test "a Half row may have empty cells and stop short" {
