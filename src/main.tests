@@ -315,280 +315,6 @@ test "a wrong Half row is refused, though the plan is also over the limit" with 
     == unread("line 5: expected half 2 or 3 for period 3, but found 1")
 }
 
-test "the card calls children by their first names, but keeps the title and positions whole"
-    with scenarios {
-  input = """
-    Game,Otters v Herons
-    Names,first
-    Reentries,1
-    Squad,Ana Reyes,Ben Okafor,Dee Walsh,Oz Hart,Maximilian Ito
-    Minutes,12.5,12.5,10
-    GK,Ana Reyes,Ana Reyes,Ben Okafor
-    Left back,Ben Okafor,Ben Okafor,Maximilian Ito
-    LM,Dee Walsh,Oz Hart,Oz Hart
-    """
-  card = """
-    GAME "Otters v Herons"
-
-    PERIOD 1 FROM 0 TO 12.5
-      START Ana AT GK
-      START Ben AT "Left back"
-      START Dee AT LM
-      BENCH Oz Maximilian
-
-    PERIOD 2 FROM 12.5 TO 25
-      REPLACE Dee WITH Oz  # Oz to LM
-
-    PERIOD 3 FROM 25 TO 35
-      SWAP GK AND "Left back"      # Ben to GK
-      REPLACE Ana WITH Maximilian  # Maximilian to Left back
-
-    END
-
-    Child       Minutes  Reentries
-    Ana              25          0
-    Ben              35          0
-    Dee            12.5          0
-    Oz             22.5          0
-    Maximilian       10          0
-
-    """
-  expect run_plan(input) == printed(card)
-}
-
-test "first names are used at half time and in each half's table" with scenarios {
-  input = """
-    Squad;Ana Reyes;Ben Okafor;Zoë Klein;Cy Tran
-    Half;1;;2;
-    Half reentries;0
-    Minutes;10;10;10;10
-    GK;Ana Reyes;ana reyes;Cy Tran;Cy Tran
-    ST;Ben Okafor;ZOË KLEIN;Ben Okafor;Ana Reyes
-    Sub 1;Cy Tran;Ben Okafor
-    NAMES;First
-    """
-  card = """
-    PERIOD 1 FROM 0 TO 10
-      START Ana AT GK
-      START Ben AT ST
-      BENCH Zoë Cy
-
-    PERIOD 2 FROM 10 TO 20
-      REPLACE Ben WITH Zoë  # Zoë to ST
-
-    PERIOD 3 FROM 20 TO 30
-      REPLACE Ana WITH Cy   # Cy to GK
-      REPLACE Zoë WITH Ben  # Ben to ST
-      # Half 2 lineup: Cy at GK, Ben at ST
-      # Half 2 bench: Ana, Zoë
-
-    PERIOD 4 FROM 30 TO 40
-      REPLACE Ben WITH Ana  # Ana to ST
-
-    END
-
-    Child  Minutes  Reentries
-    Ana         30          1
-    Ben         20          1
-    Zoë         10          0
-    Cy          20          0
-
-    Half 1  Minutes  Reentries
-    Ana          20          0
-    Ben          10          0
-    Zoë          10          0
-    Cy            0          0
-
-    Half 2  Minutes  Reentries
-    Ana          10          0
-    Ben          10          0
-    Zoë           0          0
-    Cy           20          0
-
-    """
-  expect run_plan(input) == printed(card)
-}
-
-test "a first name ends at the first space, unless the name has a comma" with scenarios {
-  input = """
-    Names,first
-    Reentries,unlimited
-    Squad,Ana de la Cruz,Mary-Jo Park,"Reyes, Eli",Zoë,#9 Smith
-    Minutes,20,20
-    GK,Ana de la Cruz,"Reyes, Eli"
-    ST,Mary-Jo Park,#9 Smith
-    """
-  card = """
-    PERIOD 1 FROM 0 TO 20
-      START Ana AT GK
-      START Mary-Jo AT ST
-      BENCH "Reyes, Eli" Zoë "#9"
-
-    PERIOD 2 FROM 20 TO 40
-      REPLACE Ana WITH "Reyes, Eli"  # Reyes, Eli to GK
-      REPLACE Mary-Jo WITH "#9"      # #9 to ST
-
-    END
-
-    Child       Minutes  Reentries
-    Ana              20          0
-    Mary-Jo          20          0
-    Reyes, Eli       20          0
-    Zoë               0          0
-    #9               20          0
-
-    """
-  expect run_plan(input) == printed(card)
-}
-
-test "children who share a first name keep their whole names, and the rest don't" with scenarios {
-  input = """
-    Names,first
-    Reentries,0
-    Squad,Sam Lee,Dee Walsh,Sam Park,Oz Hart,Oz
-    Minutes,10,15
-    GK,Sam Lee,Sam Park
-    LM,Dee Walsh,Oz Hart
-    """
-  card = """
-    PERIOD 1 FROM 0 TO 10
-      START "Sam Lee" AT GK
-      START Dee AT LM
-      BENCH "Sam Park" "Oz Hart" Oz
-
-    PERIOD 2 FROM 10 TO 25
-      REPLACE "Sam Lee" WITH "Sam Park"  # Sam Park to GK
-      REPLACE Dee WITH "Oz Hart"         # Oz Hart to LM
-
-    END
-
-    Child     Minutes  Reentries
-    Sam Lee        10          0
-    Dee            10          0
-    Sam Park       15          0
-    Oz Hart        15          0
-    Oz              0          0
-
-    """
-  expect run_plan(input) == printed(card)
-}
-
-test "a child isn't shortened to a word of a name that has a comma" with scenarios {
-  input = """
-    Names,first
-    Reentries,0
-    Squad,Sam Park,"Sam Lee, Jr.","Diaz,ANA",Ana Reyes,Oz Hart,Hart Kim,Samuel Ito
-    Minutes,10,10
-    GK,Oz Hart,Sam Park
-    ST,Hart Kim,Ana Reyes
-    """
-  card = """
-    PERIOD 1 FROM 0 TO 10
-      START Oz AT GK
-      START Hart AT ST
-      BENCH "Sam Park" "Sam Lee, Jr." Diaz,ANA "Ana Reyes" Samuel
-
-    PERIOD 2 FROM 10 TO 20
-      REPLACE Oz WITH "Sam Park"     # Sam Park to GK
-      REPLACE Hart WITH "Ana Reyes"  # Ana Reyes to ST
-
-    END
-
-    Child         Minutes  Reentries
-    Sam Park           10          0
-    Sam Lee, Jr.        0          0
-    Diaz,ANA            0          0
-    Ana Reyes          10          0
-    Oz                 10          0
-    Hart               10          0
-    Samuel              0          0
-
-    """
-  expect run_plan(input) == printed(card)
-}
-
-test "full names are the same as no Names row" with scenarios {
-  input = each("Names,full\n", "")
-    + "Reentries,0\nSquad,Dee Walsh,Oz Hart\nMinutes,10,10\n"
-    + "LM,Dee Walsh,Oz Hart\n"
-  card = """
-    PERIOD 1 FROM 0 TO 10
-      START "Dee Walsh" AT LM
-      BENCH "Oz Hart"
-
-    PERIOD 2 FROM 10 TO 20
-      REPLACE "Dee Walsh" WITH "Oz Hart"  # Oz Hart to LM
-
-    END
-
-    Child      Minutes  Reentries
-    Dee Walsh       10          0
-    Oz Hart         10          0
-
-    """
-  expect run_plan(input) == printed(card)
-}
-
-// A game of two periods for Dee and Oz, in which `rows` begin on line 5.
-fn run_first_names(rows: Str) -> CommandResult {
-  run_plan("Names,first\nReentries,0\nSquad,Dee Walsh,Oz Hart\nMinutes,10,10\n{rows}\n")
-}
-
-test "with first names, rows still need whole names, and messages give them" with scenarios {
-  input = """
-    Names,first
-    Reentries,0
-    Squad,Dee Walsh,Oz Hart
-    Minutes,10,10,10
-    LM,Dee Walsh,Oz Hart,Dee Walsh
-    """
-  expect run_plan(input)
-    == over_limit(["Dee Walsh would reenter 1 time, and the limit is 0 (period 3)"])
-
-  expect run_first_names("LM,Dee Walsh,Oz") == unread("line 5: Oz isn't in the squad")
-  expect run_first_names("LM,Dee Walsh,Oz Hart\nBench,Oz")
-    == unread("line 6: Oz isn't in the squad")
-  expect run_first_names("LM,Dee Walsh,Oz Hart\nBench,Dee Walsh")
-    == unread("line 6: Dee Walsh is both at LM and on the bench in period 1")
-}
-
-test "a wrong or second Names row is refused, even if the plan is over the limit" with scenarios {
-  input = "Reentries,0\nSquad,Dee Walsh,Oz Hart\nNames,short\nMinutes,10,10\nLM,Dee Walsh,Oz Hart\n"
-  expect run_plan(input) == unread(`line 3: expected "first" or "full", but found short`)
-  expect run_first_names("LM,Dee Walsh,Oz Hart\nNames,first")
-    == unread("line 6: there's already a row for Names")
-  expect run_turns(0, "Names") == unread("line 5: Names takes one value")
-}
-
-test "a first name ends at any space, and matches with any apostrophe" with scenarios {
-  input = """
-    Names,first
-    Reentries,0
-    Squad,Dee\u{a0}Walsh,D’Arcy Ames,D'Arcy Bell
-    Minutes,10,10
-    GK,Dee Walsh,Dee Walsh
-    ST,D'Arcy Ames,D’Arcy Bell
-    """
-  card = """
-    PERIOD 1 FROM 0 TO 10
-      START Dee AT GK
-      START "D’Arcy Ames" AT ST
-      BENCH "D'Arcy Bell"
-
-    PERIOD 2 FROM 10 TO 20
-      REPLACE "D’Arcy Ames" WITH "D'Arcy Bell"  # D'Arcy Bell to ST
-
-    END
-
-    Child        Minutes  Reentries
-    Dee               20          0
-    D’Arcy Ames       10          0
-    D'Arcy Bell       10          0
-
-    """
-  expect run_plan(input) == printed(card)
-}
-
 test "three children who trade positions take two swaps, in a padded sheet" with scenarios {
   input = "\u{feff}Players,3,,,\r\nReentries,0,,,\r\nSquad,Ana,Ben,Cy,Dee\r\nMinutes,10,15,,\r\n"
     + "GK,Ana,Ben,,\r\nLB,Ben,Cy,,\r\nST,Cy,Ana,,\r\n"
@@ -621,38 +347,6 @@ test "three children who trade positions take two swaps, in a padded sheet" with
 test "a child can't have two positions at once" with scenarios {
   expect run_plan("Reentries,0\nSquad,Ana,Ben,Cy\nMinutes,10,10\nGK,Ana,Ben\nST,Ben,Ben\n")
     == unread("line 5: Ben is at both GK and ST in period 2")
-}
-
-test "whole names and first names mix at the kickoff and at a break" with scenarios {
-  input = """
-    Names,first
-    Reentries,0
-    Squad,Sam Lee,Dee Walsh,Sam Park,Oz Hart,Oz
-    Minutes,10,15
-    GK,Sam Lee,Sam Park
-    LM,Oz Hart,Dee Walsh
-    """
-  card = """
-    PERIOD 1 FROM 0 TO 10
-      START "Sam Lee" AT GK
-      START "Oz Hart" AT LM
-      BENCH Dee "Sam Park" Oz
-
-    PERIOD 2 FROM 10 TO 25
-      REPLACE "Sam Lee" WITH "Sam Park"  # Sam Park to GK
-      REPLACE "Oz Hart" WITH Dee         # Dee to LM
-
-    END
-
-    Child     Minutes  Reentries
-    Sam Lee        10          0
-    Dee            15          0
-    Sam Park       15          0
-    Oz Hart        10          0
-    Oz              0          0
-
-    """
-  expect run_plan(input) == printed(card)
 }
 
 test "a huge number is unlimited for a half, but is refused for the game" with scenarios {
@@ -731,26 +425,6 @@ test "every line of a card or a refusal matches a plain model" (
   } else {
     expect outcome == over_limit(model.refusals(game))
   }
-}
-
-test "a Names row gives just the card that retyping the sheet would" (
-  seed: u64,
-  size: TeamSize,
-  count: PeriodCount,
-) with scenarios {
-  var rng = random.new(seed)
-  limited = drawn.game(edit rng, size, count)
-  game = drawn.Game {
-    ..limited,
-    uses_first_names: true,
-    limit: none,
-    half_limits: List.filled(limited.half_limits.size, none),
-  }
-
-  input = game.typed(edit rng)
-  retyped = model.with_card_names(game).typed(edit rng)
-  outcome = run_plan(input)
-  expect outcome.exit_code == 0 and outcome == run_plan(retyped)
 }
 
 test "any game with the wrong number of players is refused, with its positions" (

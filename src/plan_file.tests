@@ -1,7 +1,7 @@
 import random
 import ./drawn { PeriodCount, TeamSize }
 import ./model
-import ./plan_file/sample_plans { card_names_of, five_periods, mistake_after, mistake_in, sample }
+import ./plan_file/sample_plans { five_periods, mistake_after, mistake_in, sample }
 
 test "a plan is read" {
   expect parse(sample) == Plan {
@@ -132,59 +132,6 @@ test "Reentries may be left out only beside Half reentries" {
   expect mistake_after("Reentries,1", "Half,1") == "the plan has no Reentries row"
   expect mistake_after("Reentries,1", "Reentries\nHalf,1\nHalf reentries,0")
     == "2: Reentries takes one value"
-}
-
-test "a Names row and its value may be in any case" {
-  label = each("Names", "NAMES", "na\u{200b}mes")
-  expect card_names_of(["Dee Walsh"], "{label},{each("first", "FIRST", " First ,,")}") == ["Dee"]
-  expect card_names_of(["Dee Walsh"], "{label},{each("full", "Full")}") == ["Dee Walsh"]
-}
-
-test "any other Names row is refused" {
-  word = each("short", "last", "first name", "1", "Ana")
-  expect mistake_after("GK", "Names,{word}\nGK")
-    == "5: expected \"first\" or \"full\", but found {word}"
-  expect mistake_after("GK", "Names{each("", ",,", ",first,first", ",Zoë,Ana")}\nGK")
-    == "5: Names takes one value"
-  expect mistake_after("GK", "Names,,first\nGK") == "5: column 2 is empty"
-  expect mistake_after("GK", "Names,full\nnames,full\nGK") == "6: there's already a row for names"
-}
-
-test "a first name ends at the first space of any kind" {
-  (name, first): (Text, Text) = each(
-    ("Mary Jo Park", "Mary"),
-    ("  Ana  Reyes", "Ana"),
-    ("Mary\u{a0}Jo Park", "Mary"),
-    ("李\u{3000}明", "李"),
-    ("A\u{200b}na Reyes", "A\u{200b}na"),
-    (`"JJ" Hart`, `"JJ"`),
-  )
-
-  expect card_names_of([name]) == [first]
-}
-
-test "a name stays whole if it has a comma, no space, or nothing to see before one" {
-  name: Text = each("Reyes, Eli", "Eli Reyes, Jr", "de la Cruz,Ana", "Zoë", "\u{200b} Ana Reyes")
-  expect card_names_of([name]) == [name]
-}
-
-test "children keep their whole names if their first names match, as names do" {
-  other: Text =
-    each("Zoë Park", "Zoë", "ZOË Park", "Zoe\u{308} Park", "Zoë\u{200b} Park", "Zoë\u{a0}Park")
-  expect card_names_of(["Zoë Lee", "Oz Hart", other]) == ["Zoë Lee", "Oz", other]
-  expect card_names_of([other, "Zoë Lee", "Zoë Ito"]) == [other, "Zoë Lee", "Zoë Ito"]
-}
-
-test "a child isn't shortened to a word that one with a whole name would answer to" {
-  other: Text = each("Sam Lee, Jr.", "Lee, Sam", "Lee,\u{a0}SAM", "\u{200b} Sam Lee")
-  expect card_names_of([other, "Sam Park", "Oz Hart"]) == [other, "Sam Park", "Oz"]
-  expect card_names_of(["Sam Park", other]) == ["Sam Park", other]
-}
-
-test "first names that are only alike are still used" {
-  expect card_names_of([
-    "Zoë Lee", "Zoe Lee", "Zo Lee", "Zoë-Ann Lee", "Zoëy Lee-Ito, Jr", "Lee Zoë",
-  ]) == ["Zoë", "Zoe", "Zo", "Zoë-Ann", "Zoëy Lee-Ito, Jr", "Lee"]
 }
 
 test "a limit has to be a count" {
