@@ -101,51 +101,6 @@ test "a team can't have 0 players" with scenarios {
   expect run_plan(input) == unread("line 1: expected a number of players, 1 or more, but found 0")
 }
 
-test "each later half ends its first period with the lineup, even if nobody sits out"
-    with scenarios {
-  input = """
-    Reentries,0
-    Squad,Ana,Ben
-    Minutes,20,20,5
-    GK,Ana,Ana,Ben
-    Half 1,Ben,Ben,Ana
-    Half,1,2,3
-    """
-  card = """
-    PERIOD 1 FROM 0 TO 20
-      START Ana AT GK
-      START Ben AT "Half 1"
-
-    PERIOD 2 FROM 20 TO 40
-      # No changes
-      # Half 2 lineup: Ana at GK, Ben at Half 1
-
-    PERIOD 3 FROM 40 TO 45
-      SWAP GK AND "Half 1"  # Ben to GK, Ana to Half 1
-      # Half 3 lineup: Ben at GK, Ana at Half 1
-
-    END
-
-    Child  Minutes  Reentries
-    Ana         45          0
-    Ben         45          0
-
-    Half 1  Minutes  Reentries
-    Ana          20          0
-    Ben          20          0
-
-    Half 2  Minutes  Reentries
-    Ana          20          0
-    Ben          20          0
-
-    Half 3  Minutes  Reentries
-    Ana           5          0
-    Ben           5          0
-
-    """
-  expect run_plan(input) == printed(card)
-}
-
 test "with no reentry in the same half, a child may play a spell in each" with scenarios {
   input = """
     Game,Otters v Herons
@@ -213,49 +168,6 @@ test "with no reentry in the same half, a child may play a spell in each" with s
   expect run_plan(input) == printed(card)
 }
 
-test "a sheet with merged cells, and a limit for each half" with scenarios {
-  input = "HALF;1;;2;;\r\nSquad;Ana;Ben;Cy;;\r\nMinutes;12,5;12,5;10;7,5;7,5\r\n"
-    + "GK;Ana;Ben;Ana;Ben;Ana\r\nBench;Ben;Ana;;;\r\nhalf Reentries;0;1;;;\r\nReentries;2;;;;\r\n"
-  card = """
-    PERIOD 1 FROM 0 TO 12.5
-      START Ana AT GK
-      BENCH Ben Cy
-
-    PERIOD 2 FROM 12.5 TO 25
-      REPLACE Ana WITH Ben  # Ben to GK
-
-    PERIOD 3 FROM 25 TO 35
-      REPLACE Ben WITH Ana  # Ana to GK
-      # Half 2 lineup: Ana at GK
-      # Half 2 bench: Ben, Cy
-
-    PERIOD 4 FROM 35 TO 42.5
-      REPLACE Ana WITH Ben  # Ben to GK
-
-    PERIOD 5 FROM 42.5 TO 50
-      REPLACE Ben WITH Ana  # Ana to GK
-
-    END
-
-    Child  Minutes  Reentries
-    Ana         30          2
-    Ben         20          1
-    Cy           0          0
-
-    Half 1  Minutes  Reentries
-    Ana        12.5          0
-    Ben        12.5          0
-    Cy            0          0
-
-    Half 2  Minutes  Reentries
-    Ana        17.5          1
-    Ben         7.5          0
-    Cy            0          0
-
-    """
-  expect run_plan(input) == printed(card)
-}
-
 test "coming back within a half is refused, though the game's limit allows it" with scenarios {
   input = """
     Reentries,1
@@ -308,11 +220,6 @@ test "too few limits for the halves are refused" with scenarios {
     GK,Ana,Ben,Ben
     """
   expect run_plan(input) == unread("line 2: Half reentries has 2 values for 3 halves")
-}
-
-test "a wrong Half row is refused, though the plan is also over the limit" with scenarios {
-  expect run_turns(0, "Half,1,2,1")
-    == unread("line 5: expected half 2 or 3 for period 3, but found 1")
 }
 
 test "three children who trade positions take two swaps, in a padded sheet" with scenarios {

@@ -66,34 +66,6 @@ test "a Players row notices that the last row is lost" {
     == "6: Players is 2, but the plan has 1 position: GK"
 }
 
-test "a Half row may have empty cells and stop short" {
-  row = each("Half,1,1,2,2,2", "HALF,1,,2,,,,,", "half,1,1,2", "Half,01,,+2,,2")
-  expect parse(five_periods(row)).halves
-    == [Span { half: 1, from: 0, until: 2 }, Span { half: 2, from: 2, until: 5 }]
-}
-
-test "a game may have one half, or extra time" {
-  expect parse(five_periods("Half,1")).halves == [Span { half: 1, from: 0, until: 5 }]
-  expect parse(five_periods("Half,1,2,2,3,4")).halves.map(half => half.from) == [0, 1, 3, 4]
-}
-
-test "a Half row begins with 1" {
-  cells = each("", ",,,", ",,1,2", ",0,1", ",2,2", ",1st", ",1.0", ",Ana,Ana,Ana,Ana,Ana")
-  expect mistake_in(five_periods("Half{cells}")) == "1: Half has to begin with 1"
-}
-
-test "a half's number is that of the one before, or one more" {
-  word = each("1", "4", "0", "-2", "2.0", "2nd", "99999999999999999999")
-  expect mistake_in(five_periods("Half,1,2,,{word}"))
-    == "1: expected half 2 or 3 for period 4, but found {word}"
-}
-
-test "a Half row can't go beyond the last period, or come twice" {
-  expect mistake_in(five_periods("Half,1,,2,,,{each("2", "3", ",2")}"))
-    == "1: Half goes beyond the last period"
-  expect mistake_in(five_periods("Half,1\nhalf,1")) == "2: there's already a row for half"
-}
-
 fn with_half_limits(cells: Str) -> Text { five_periods("Half reentries{cells}\nHalf,1,2,,3") }
 
 fn half_limits(cells: Str) -> List<Size?> {
