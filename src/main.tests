@@ -101,98 +101,6 @@ test "a team can't have 0 players" with scenarios {
   expect run_plan(input) == unread("line 1: expected a number of players, 1 or more, but found 0")
 }
 
-test "with no reentry in the same half, a child may play a spell in each" with scenarios {
-  input = """
-    Game,Otters v Herons
-    Players,3
-    Half reentries,0
-    Squad,Ana,Ben,Cy,Dee,Mary Jo
-    Half,1,1,1,2,2,2
-    Minutes,10,10,10,10,10,10
-    GK,Ana,Ana,Ana,Ben,Ben,Ben
-    Left half,Ben,Ben,Dee,Mary Jo,Ana,Ana
-    ST,Cy,Mary Jo,Mary Jo,Cy,Cy,Dee
-    """
-  card = """
-    GAME "Otters v Herons"
-
-    PERIOD 1 FROM 0 TO 10
-      START Ana AT GK
-      START Ben AT "Left half"
-      START Cy AT ST
-      BENCH Dee "Mary Jo"
-
-    PERIOD 2 FROM 10 TO 20
-      REPLACE Cy WITH "Mary Jo"  # Mary Jo to ST
-
-    PERIOD 3 FROM 20 TO 30
-      REPLACE Ben WITH Dee  # Dee to Left half
-
-    PERIOD 4 FROM 30 TO 40
-      REPLACE Ana WITH Ben     # Ben to GK
-      SWAP "Left half" AND ST  # Mary Jo to Left half
-      REPLACE Dee WITH Cy      # Cy to ST
-      # Half 2 lineup: Ben at GK, Mary Jo at Left half, Cy at ST
-      # Half 2 bench: Ana, Dee
-
-    PERIOD 5 FROM 40 TO 50
-      REPLACE "Mary Jo" WITH Ana  # Ana to Left half
-
-    PERIOD 6 FROM 50 TO 60
-      REPLACE Cy WITH Dee  # Dee to ST
-
-    END
-
-    Child    Minutes  Reentries
-    Ana           50          1
-    Ben           50          1
-    Cy            30          1
-    Dee           20          1
-    Mary Jo       30          0
-
-    Half 1   Minutes  Reentries
-    Ana           30          0
-    Ben           20          0
-    Cy            10          0
-    Dee           10          0
-    Mary Jo       20          0
-
-    Half 2   Minutes  Reentries
-    Ana           20          0
-    Ben           30          0
-    Cy            20          0
-    Dee           10          0
-    Mary Jo       10          0
-
-    """
-  expect run_plan(input) == printed(card)
-}
-
-test "coming back within a half is refused, though the game's limit allows it" with scenarios {
-  input = """
-    Reentries,1
-    Half reentries,0,1
-    Squad,Ana,Ben
-    Half,1,1,1,2
-    Minutes,10,10,10,30
-    GK,Ana,Ben,Ana,Ana
-    """
-  expect run_plan(input)
-    == over_limit(["Ana would reenter 1 time in half 1, and the limit is 0 (period 3)"])
-}
-
-test "coming back at half time still counts for the game" with scenarios {
-  input = """
-    Reentries,0
-    Half reentries,unlimited,0
-    Squad,Ana,Ben
-    Half,1,1,2
-    Minutes,10,10,20
-    GK,Ana,Ben,Ana
-    """
-  expect run_plan(input) == over_limit(["Ana would reenter 1 time, and the limit is 0 (period 3)"])
-}
-
 test "a refusal has a line for each child and each limit broken" with scenarios {
   input = """
     Reentries,2
@@ -208,18 +116,6 @@ test "a refusal has a line for each child and each limit broken" with scenarios 
     "Ana would reenter 1 time in half 1, and the limit is 0 (period 3)",
     "Ana would reenter 1 time in half 2, and the limit is 0 (period 7)",
   ])
-}
-
-test "too few limits for the halves are refused" with scenarios {
-  input = """
-    Reentries,1
-    Half reentries,0,1
-    Squad,Ana,Ben
-    Half,1,2,3
-    Minutes,20,20,5
-    GK,Ana,Ben,Ben
-    """
-  expect run_plan(input) == unread("line 2: Half reentries has 2 values for 3 halves")
 }
 
 test "three children who trade positions take two swaps, in a padded sheet" with scenarios {
@@ -254,37 +150,6 @@ test "three children who trade positions take two swaps, in a padded sheet" with
 test "a child can't have two positions at once" with scenarios {
   expect run_plan("Reentries,0\nSquad,Ana,Ben,Cy\nMinutes,10,10\nGK,Ana,Ben\nST,Ben,Ben\n")
     == unread("line 5: Ben is at both GK and ST in period 2")
-}
-
-test "a huge number is unlimited for a half, but is refused for the game" with scenarios {
-  huge = "99999999999999999999"
-  turns = "Minutes,10,10,5\nGK,Ana,Ben,Ana\n"
-  card = """
-    PERIOD 1 FROM 0 TO 10
-      START Ana AT GK
-      BENCH Ben
-
-    PERIOD 2 FROM 10 TO 20
-      REPLACE Ana WITH Ben  # Ben to GK
-
-    PERIOD 3 FROM 20 TO 25
-      REPLACE Ben WITH Ana  # Ana to GK
-
-    END
-
-    Child  Minutes  Reentries
-    Ana         15          1
-    Ben         10          0
-
-    Half 1  Minutes  Reentries
-    Ana          15          1
-    Ben          10          0
-
-    """
-  expect run_plan("Players,+01\nHalf reentries,{huge}\nSquad,Ana,Ben\nHalf,1\n{turns}")
-    == printed(card)
-  expect run_plan("Reentries,{huge}\nSquad,Ana,Ben\n{turns}")
-    == unread("line 1: expected a number of reentries or \"unlimited\", but found {huge}")
 }
 
 test "nothing is printed if the reader disagrees"

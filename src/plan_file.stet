@@ -1,12 +1,13 @@
 // Reads a plan from CSV. A row's first cell is a heading, a word for the bench or else a position.
 import unicode
 import ./lineup { Child, has_no_repeats }
-import ./plan { Minutes, Period, Plan, Span, are_halves }
+import ./plan { Minutes, Period, Plan, are_halves }
 import ./plan_file/bench { all_sit_out, check_bench, is_bench }
 import ./plan_file/card_names { are_shortened, read_card_names }
 import ./plan_file/halves { has_halves, read_halves }
+import ./plan_file/reentry_limits { has_half_limits, limit_halves, read_game_limit }
 import ./plan_file/row { Heading, Mistake, Row }
-import ./plan_file/sheet { Sheet, read_sheet }
+import ./plan_file/sheet { read_sheet }
 import ./plan_file/spelling { key_of }
 import ./plan_file/squad { index_squad, read_child }
 import ./plan_file/whole_number
@@ -134,19 +135,6 @@ spec fn has_values(plan: Plan, heading: Heading, values: [Text]) -> Bool {
   }
 }
 
-spec fn has_half_limits(halves: [Span], words: [Text]) -> Bool {
-  not halves.is_empty()
-    and (words.size == 1 or words.size == halves.size)
-    and every n, half in halves {
-      is_half_limit(words[if words.size == 1 { 0 } else { n }], half.reentry_limit)
-    }
-}
-
-spec fn is_half_limit(word: Str, limit: Size?) -> Bool {
-  if limit is some(count) { return word.to_int() == count }
-  unicode.equals_no_case(word, "unlimited") or whole_number.is_huge(word)
-}
-
 // Each cell names the child who has that row's position in that column's period.
 spec fn has_position_rows(plan: Plan, rows: [Row]) -> Bool {
   plan.positions.size == rows.size and every at, row in rows {
@@ -155,28 +143,6 @@ spec fn has_position_rows(plan: Plan, rows: [Row]) -> Bool {
       and every n, name in row.values {
         key_of(plan.squad[plan.periods[n].lineup[at]]) == key_of(name)
       }
-  }
-}
-
-fn read_game_limit(sheet: Sheet) -> Size? {
-  if sheet.find(:reentries) is none and sheet.find(:half_reentries) is not none { return none }
-
-  row = sheet.row(:reentries)
-  read_limit(row, row.only_value())
-}
-
-// A huge number is no limit in the Half reentries row, though the Reentries row refuses one.
-fn read_half_limit(row: Row, word: Str) -> Size? {
-  if whole_number.read(word) == :huge { none } else { read_limit(row, word) }
-}
-
-// Returns none for `unlimited`.
-fn read_limit(row: Row, word: Str) -> Size? {
-  if unicode.equals_no_case(word, "unlimited") { return none }
-  match whole_number.read(word) {
-    some(:count(limit)) => limit
-    some(:huge) | none =>
-      fail row.mistake("expected a number of reentries or \"unlimited\", but found {word}")
   }
 }
 
@@ -223,31 +189,6 @@ fn read_minutes(word: Str) -> Minutes? {
   // Minutes.read allows more places if they're zeros, and would take 1,000 for one minute.
   if fraction.size > Minutes.places { return none }
   Minutes.read("{whole}.{fraction}")
-}
-
-fn limit_halves(edit halves: List<Span>, row: Row) {
-  claim never panics
-  claim halves.size == (old halves).size and every n, half in halves {
-    half == Span { ..(old halves)[n], reentry_limit: half.reentry_limit }
-  }
-
-  claim every count: Size {
-    if are_halves(old halves, count) { are_halves(halves, count) }
-  }
-
-  claim if succeeds { has_half_limits(halves, row.values) }
-
-  if halves.is_empty() { fail row.mistake("{row.label} needs a Half row") }
-
-  count = row.values.size
-  if count != 1 and count != halves.size {
-    values = count.with_noun("value", "values")
-    fail row.mistake("{row.label} has {values} for {halves.size.with_noun("half", "halves")}")
-  }
-
-  for n, edit half in halves {
-    half.reentry_limit = read_half_limit(row, row.values[if count == 1 { 0 } else { n }])
-  }
 }
 
 fn read_periods(rows: [Row], lengths: [Minutes], children: Map<Text, Child>) -> List<Period> {

@@ -1,7 +1,7 @@
 import random
 import ./drawn { PeriodCount, TeamSize }
 import ./model
-import ./plan_file/sample_plans { five_periods, mistake_after, mistake_in, sample }
+import ./plan_file/sample_plans { mistake_after, mistake_in, sample }
 
 test "a plan is read" {
   expect parse(sample) == Plan {
@@ -64,52 +64,6 @@ test "a Players row that disagrees is refused, however large its number" {
 test "a Players row notices that the last row is lost" {
   expect mistake_after("ST,Ben,Zoë", "Players,2")
     == "6: Players is 2, but the plan has 1 position: GK"
-}
-
-fn with_half_limits(cells: Str) -> Text { five_periods("Half reentries{cells}\nHalf,1,2,,3") }
-
-fn half_limits(cells: Str) -> List<Size?> {
-  parse(with_half_limits(cells)).halves.map(half => half.reentry_limit)
-}
-
-test "Half reentries has one value for all halves, or one for each" {
-  expect half_limits(",1,,,") == [1, 1, 1]
-  expect half_limits(",Unlimited") == [none, none, none]
-  expect half_limits(",0,unlimited,+02") == [0, none, 2]
-}
-
-test "a half's limit may be any whole number, however large" {
-  expect half_limits(",0,9223372036854775807,99999999999999999999") == [0, none, none]
-}
-
-test "any other Half reentries row is refused" {
-  word = each("-1", "1.5", "none", "+", "-99999999999999999999")
-  expect mistake_in(with_half_limits(each("", ",0,0") + ",{word}"))
-    == "1: expected a number of reentries or \"unlimited\", but found {word}"
-  expect mistake_in(with_half_limits("")) == "1: Half reentries has 0 values for 3 halves"
-  expect mistake_in(with_half_limits(",0,1")) == "1: Half reentries has 2 values for 3 halves"
-  expect mistake_in(with_half_limits(",0,1,1,1")) == "1: Half reentries has 4 values for 3 halves"
-  expect mistake_in(with_half_limits(",0,,1")) == "1: column 3 is empty"
-  expect mistake_in(with_half_limits(",0\nHALF REENTRIES,0"))
-    == "2: there's already a row for HALF REENTRIES"
-}
-
-test "Half reentries needs a Half row" {
-  expect mistake_after("Reentries,1", "Half reentries,0" + each("", "\nReentries,1"))
-    == "2: Half reentries needs a Half row"
-}
-
-test "Reentries may be left out only beside Half reentries" {
-  expect parse(sample.replace("Reentries,1", "Half,1\nHalf reentries,0")).reentry_limit is none
-  expect mistake_after("Reentries,1", "Half,1") == "the plan has no Reentries row"
-  expect mistake_after("Reentries,1", "Reentries\nHalf,1\nHalf reentries,0")
-    == "2: Reentries takes one value"
-}
-
-test "a limit has to be a count" {
-  word = each("-1", "1.5", "none", "9223372036854775807", "99999999999999999999")
-  expect mistake_after("Reentries,1", "Reentries,{word}")
-    == "2: expected a number of reentries or \"unlimited\", but found {word}"
 }
 
 test "a period has to have a length" {
