@@ -71,36 +71,6 @@ test "a command line that can't be read" with scenarios {
   })
 }
 
-test "a Players row catches attackers who were taken for the bench" with scenarios {
-  input = """
-    Players,3
-    Reentries,0
-    Squad,Ana,Ben,Cy,Dee
-    Minutes,10,10,10
-    GK,Ana,Ana,Ana
-    Def 1,Ben,Ben,Ben
-    Off 1,Cy,Dee,Cy
-    """
-  expect run_plan(input) == unread("line 1: Players is 3, but the plan has 2 positions: GK, Def 1")
-}
-
-test "a Players row catches a row of absent children, before the reentry limit" with scenarios {
-  input = """
-    Reentries,0
-    Squad,Ana,Ben,Cy
-    Minutes,10,10,10
-    GK,Ana,Ben,Ana
-    Absent,Cy,Cy,Cy
-    PLAYERS,1
-    """
-  expect run_plan(input) == unread("line 6: Players is 1, but the plan has 2 positions: GK, Absent")
-}
-
-test "a team can't have 0 players" with scenarios {
-  input = "Players,0\nReentries,0\nSquad,Ana,Ben\nMinutes,10,10\nGK,Ana,Ben\n"
-  expect run_plan(input) == unread("line 1: expected a number of players, 1 or more, but found 0")
-}
-
 test "a refusal has a line for each child and each limit broken" with scenarios {
   input = """
     Reentries,2
@@ -145,11 +115,6 @@ test "three children who trade positions take two swaps, in a padded sheet" with
     write_file("plan.csv", input)
     expect run_command("plan.csv") == printed(card)
   })
-}
-
-test "a child can't have two positions at once" with scenarios {
-  expect run_plan("Reentries,0\nSquad,Ana,Ben,Cy\nMinutes,10,10\nGK,Ana,Ben\nST,Ben,Ben\n")
-    == unread("line 5: Ben is at both GK and ST in period 2")
 }
 
 test "nothing is printed if the reader disagrees"
@@ -197,20 +162,4 @@ test "every line of a card or a refusal matches a plain model" (
   } else {
     expect outcome == over_limit(model.refusals(game))
   }
-}
-
-test "any game with the wrong number of players is refused, with its positions" (
-  seed: u64,
-  size: TeamSize,
-  count: PeriodCount,
-) with scenarios {
-  var rng = random.new(seed)
-  game = drawn.game(edit rng, size, count)
-  stated = each(size + 1, if size == 1 { 11 } else { size - 1 })
-  var rows = game.rows_without_players(edit rng)
-  line = 1 + rng.below(rows.size + 1)
-  rows.insert(line - 1, [drawn.retyped(edit rng, "Players"), "{stated}"])
-  input = drawn.as_csv(edit rng, rows)
-  found = "{size.with_noun("position", "positions")}: {game.positions.join(", ")}"
-  expect run_plan(input) == unread("line {line}: Players is {stated}, but the plan has {found}")
 }

@@ -1,18 +1,17 @@
 // Reads a plan from CSV. A row's first cell is a heading, a word for the bench or else a position.
 import unicode
-import ./lineup { Child, has_no_repeats }
-import ./plan { Minutes, Period, Plan, are_halves }
+import ./lineup { has_no_repeats }
+import ./plan { Plan, are_halves }
 import ./plan_file/bench { all_sit_out, check_bench, is_bench }
 import ./plan_file/card_names { are_shortened, read_card_names }
 import ./plan_file/halves { has_halves, read_halves }
+import ./plan_file/lengths { read_lengths, read_minutes }
+import ./plan_file/positions { check_players, has_position_rows, is_position, read_periods }
 import ./plan_file/reentry_limits { has_half_limits, limit_halves, read_game_limit }
 import ./plan_file/row { Heading, Mistake, Row }
 import ./plan_file/sheet { read_sheet }
 import ./plan_file/spelling { key_of }
-import ./plan_file/squad { index_squad, read_child }
-import ./plan_file/whole_number
-
-fn is_position(row: Row) -> Bool { not row.is_headed() and not is_bench(row) }
+import ./plan_file/squad { index_squad }
 
 pub fn parse(text: Str) -> Plan {
   claim never panics
@@ -133,117 +132,4 @@ spec fn has_values(plan: Plan, heading: Heading, values: [Text]) -> Bool {
     :minutes => plan.periods.size == values.size
       and every n, word in values { read_minutes(word) == plan.periods[n].minutes }
   }
-}
-
-// Each cell names the child who has that row's position in that column's period.
-spec fn has_position_rows(plan: Plan, rows: [Row]) -> Bool {
-  plan.positions.size == rows.size and every at, row in rows {
-    plan.positions[at] == row.label
-      and row.values.size == plan.periods.size
-      and every n, name in row.values {
-        key_of(plan.squad[plan.periods[n].lineup[at]]) == key_of(name)
-      }
-  }
-}
-
-// The labels show the coach which row was taken for a position by mistake, or is missing.
-fn check_players(row: Row, positions: [Text]) {
-  word = row.only_value()
-  number = whole_number.read(word)
-  if number == :count(positions.size) { return }
-  if number is none or number == :count(0) {
-    fail row.mistake("expected a number of players, 1 or more, but found {word}")
-  }
-
-  found = positions.size.with_noun("position", "positions")
-  fail row.mistake("Players is {word}, but the plan has {found}: {positions.join(", ")}")
-}
-
-fn read_lengths(row: Row) -> List<Minutes> {
-  claim if succeeds { result.size > 0 and result.all(minutes => minutes > 0) }
-  claim if succeeds { result.sum(minutes => minutes.units) <= Int.max_value() }
-  claim if succeeds {
-    result.size == row.values.size
-      and every n, word in row.values { read_minutes(word) == result[n] }
-  }
-
-  if row.values.is_empty() { fail row.mistake("the game has no periods") }
-
-  var lengths = List<Minutes>(), total: Minutes = 0
-  for word in row.values {
-    mistake = row.mistake("expected a period's minutes, such as 10 or 12.5, but found {word}")
-    minutes = read_minutes(word) else fail mistake
-    if minutes <= 0 { fail mistake }
-
-    // Every later sum of minutes is a part of this one, so none of them can overflow.
-    total = total.checked_add(minutes) else fail row.mistake("the game is too long to add up")
-    lengths.push(minutes)
-  }
-
-  lengths
-}
-
-fn read_minutes(word: Str) -> Minutes? {
-  (whole, some(fraction)) = word.cut(',') else return Minutes.read(word)
-
-  // Minutes.read allows more places if they're zeros, and would take 1,000 for one minute.
-  if fraction.size > Minutes.places { return none }
-  Minutes.read("{whole}.{fraction}")
-}
-
-fn read_periods(rows: [Row], lengths: [Minutes], children: Map<Text, Child>) -> List<Period> {
-  proved require lengths.all(minutes => minutes > 0)
-  claim never panics
-  claim if succeeds {
-    result.size == lengths.size and every row in rows { row.values.size == lengths.size }
-  }
-
-  claim if succeeds {
-    every n, period in result {
-      period.minutes == lengths[n] and is_column(period.lineup, rows, n, children)
-    }
-  }
-
-  for row in rows {
-    if row.values.size != lengths.size {
-      names = row.values.size.with_noun("name", "names")
-      fail row.mistake("{row.label} has {names} for {lengths.size.with_noun("period", "periods")}")
-    }
-  }
-
-  var periods = List<Period>()
-  for period, minutes in lengths {
-    // allow(slow-guard): checking a lineup for repeats costs no more than reading it did.
-    periods.push(Period { minutes, lineup: read_lineup(rows, period, children) })
-  }
-
-  periods
-}
-
-spec fn is_column(lineup: [Child], rows: [Row], period: Int, children: Map<Text, Child>) -> Bool {
-  lineup.size == rows.size and every at, row in rows {
-    row.values.get(period) is some(name) and children.get(key_of(name)) == lineup[at]
-  }
-}
-
-fn read_lineup(rows: [Row], period: Size, children: Map<Text, Child>) -> List<Child> {
-  proved require every row in rows { period < row.values.size }
-  claim if succeeds {
-    is_column(result, rows, period, children) and has_no_repeats(result)
-  }
-
-  var lineup = List<Child>()
-  for row in rows {
-    name = row.values[period]
-    child = read_child(row, name, children)
-    if lineup.find(child) is some(other) {
-      fail row.mistake(
-        "{name} is at both {rows[other].label} and {row.label} in period {period + 1}"
-      )
-    }
-
-    lineup.push(child)
-  }
-
-  lineup
 }
