@@ -1,6 +1,5 @@
-// These tests run the real main, with the real Python reader, on a simulated machine. Those of
-// one subject, such as the bench or halves, are beside its code in plan_file/, and use these
-// helpers.
+// These tests run the real main, with the real Python reader, on a simulated machine. Those on one
+// subject, such as the bench, are beside its code in plan_file/, and share this file's helpers.
 import random
 import system { FakeDisk, FakeEnv, FakeLog, FakeStdout }
 import server/scenarios { CommandResult, run_command, write_file }
@@ -9,7 +8,6 @@ import ./league { Game, League }
 import ./model
 
 const otters: [u8] = embed "../examples/otters.csv"
-
 const otters_card: [u8] = embed "../examples/otters.card"
 
 fn with_tool(scene: fn()) { scenarios.run(main, autostart: false, scene) }

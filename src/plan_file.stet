@@ -1,4 +1,5 @@
 // Reads a plan from CSV. A row's first cell is a heading, a word for the bench or else a position.
+// Each subject has a module in plan_file/, and `parse` sets the order in which mistakes are found.
 import unicode
 import ./lineup { has_no_repeats }
 import ./plan { Plan, are_halves }
