@@ -37,14 +37,11 @@ These are the ones that neither SPEC.md nor README.md gives.
   difference to a name, a heading or a label. A cell with nothing else in it is empty.
 
 ### The rows
-- A reentry is each time that a child comes back on after having played and sat out. A substitute's
-  first entry isn't one, and nor is a change of position.
-- Every position is filled in every period, by a child who's in the Squad row.
-- Rows may come in any order, and only a bench row may repeat a label. A plan has no comments, so `#9`
-  is a position's name.
+- Only a bench row may repeat a label.
+- A plan has no comments, so `#9` is a position's name.
 - A Game row with no title is the same as none, so another Game row may give the title.
-- A whole number may be written as `01` or `+1`, but not as `1.0`. A half's limit may be of any size, but
-  a number above 2^56 is refused in the Reentries row.
+- A whole number may be written as `01` or `+1`, but not as `1.0`. The Reentries row refuses a number
+  above 2^56, though the Half reentries row takes one.
 - A period lasts more than 0 minutes. Zeros beyond two decimal places are allowed after a point, so
   `1.000` is 1.
 - A Half row with no numbers, or with an empty first cell, is refused. A row of nothing but 1s makes one

@@ -1,19 +1,13 @@
 # Substitution Card Writer
 
-`subcard` turns a youth soccer coach's planned lineups into a pocket card for each period, and adds
-up each child's minutes. The league's cards have two instructions: replace a player, or swap two
-positions. The old Python writer, in legacy/league_cards.py, moved children by way of the bench.
-This one breaks each change into chains and cycles, and has that module's reader replay the result
-before it's printed.
+`subcard` is for youth soccer coaches. You plan who plays where in each period, and it prints a pocket
+card for each period and adds up each child's minutes. The league's cards allow only two instructions,
+which are to replace a player and to swap two positions, and `subcard` uses as few as it can. It refuses
+a plan that would bring a child back on more often than the league allows.
 
-## Running it
-Building needs Python 3.11 or later and a C compiler. Keep tmp/main.foreign beside the program.
-
-    stet build
-    tmp/main examples/otters.csv
-
-With no file, it reads standard input. A plan is CSV in UTF-8, as a spreadsheet saves it,
-with a row for each position and a column for each period:
+## Making the cards
+A plan is a spreadsheet that's saved as CSV in UTF-8. It has a row for each position and a column for each
+period. This one is examples/otters.csv:
 
     Game,      Otters v Herons
     Players,   5
@@ -28,194 +22,204 @@ with a row for each position and a column for each period:
     MID,       Dee,   Zoë,      Zoë,      Cy
     ST,        Eli,   Eli,      Dee,      Eli
 
-`Game` may be left out or left empty. So may `Period`, which only names the columns, and may have any
-number of cells. `Reentries` is how often each child may come back after going off, or `unlimited`.
-It may be left out only if there's a `Half reentries` row (see [Halves](#halves)).
-This is the second period's card, and examples/otters.card has the whole output:
+Build the program, which takes Stet, Python 3.11 or later and a C compiler, and then run it on the plan.
+With no file, it reads standard input. If you move the program, keep tmp/main.foreign beside it.
+
+    stet build
+    tmp/main examples/otters.csv
+
+It prints the starting lineup and then a card for each later period, such as this one. Follow the
+instructions in order, and call out the remarks beside them.
 
     PERIOD 2 FROM 12.5 TO 25
       SWAP RB AND LB             # Ben to RB
       REPLACE Cy WITH "Mary Jo"  # Mary Jo to LB
       REPLACE Dee WITH Zoë       # Zoë to MID
 
-The instructions are followed in order, and the remarks are what to call out. To replay a card yourself:
+Each child's totals come last. The whole output is in examples/otters.card.
 
-    tmp/main examples/otters.csv | python3 legacy/league_cards.py
+    Child    Minutes  Reentries
+    Ana           25          0
+    Ben           50          0
+    Cy          37.5          1
+    Dee           25          1
+    Eli         37.5          1
+    Mary Jo     37.5          0
+    Zoë         37.5          0
 
-| Exit code | Meaning |
-|-|-|
-| 1 | The plan breaks a reentry limit, as in `Cy would reenter 1 time, and the limit is 0 (period 3)` |
-| 2 | The plan or the command line can't be read, a Players, Names, Half, Half reentries or bench row is wrong, or main.foreign is missing |
-| 3 | The old reader disagreed, so nothing was printed, or the output couldn't be written |
+## Writing a plan
+A row's first cell says what it is, and the rows may come in any order.
 
-## First names
-If the squad has surnames, add this row anywhere:
+- `Players` is how many children are on the field, as one whole number of 1 or more. It's optional, but
+  **put it in every plan.** Without it, a row called `Absent` counts as time played and can hide a
+  reentry, and a file that has lost its last row gets a card for a smaller team.
+- `Reentries` is how often each child may come back on after playing and sitting out, or `unlimited`.
+  A substitute's first entry isn't a reentry, and nor is a change of position.
+- `Squad` lists all the children. Any name in another row has to be one of these.
+- `Minutes` gives each period's length, to at most two decimal places.
+- `Game` gives a title, and may be left out or left empty. So may `Period`, which only names the columns
+  and may have any number of cells.
+- Rows for [the bench](#listing-the-bench), [first names](#using-first-names) and
+  [halves](#limiting-reentries-in-each-half) are optional, and are described below.
+- **Any other row is a position,** and has to name a child for every period.
 
-    Names,  first
+### Spelling a name
+You may type a name or a row's label in any case. Any run of spaces of any kind counts as one ordinary
+space, and `’` and `‘` count as `'`, so a squad can't list two such spellings of a name. The card spells a
+name as the Squad row does, and puts quotes around a name, position or title that has any kind of space.
 
-`REPLACE "Dee Walsh" WITH "Oz Hart"  # Oz Hart to LM` then becomes `REPLACE Dee WITH Oz  # Oz to LM`, and
-the lineups, benches and tables of minutes use first names too. The title and the positions stay whole.
-`Names, full` is the same as no Names row, and either value may be in any case. No value, another value,
-several values or a second Names row exits with 2, and gives the row's line. **A position can no longer
-be called `Names`.**
+Other characters that look alike still differ, such as the dashes in `Mary-Jo` and `Mary–Jo`. So do Turkish
+capitals, and `IŞIK` isn't taken for `Işık`. **If you're told that a child isn't in the squad, copy the name
+from the Squad row.** Adding the other spelling there makes two children, and can hide a reentry.
 
-A first name is the name as the Squad row spells it, up to its first space of any kind. So `Ana de la Cruz`
-becomes `Ana` and `Mary-Jo Park` becomes `Mary-Jo`, but **`Mary Jo Park` becomes `Mary`.** A name with no
-space stays whole, and so does one with a comma, such as `Reyes, Eli`.
+### Saving the sheet
+Cells may be separated by commas, semicolons or tabs, with one kind for the whole file. The program uses
+the first of those three that gives the plan a Squad row. A cell that holds the separator goes in quotes,
+which may have spaces around them, as in `Game,  "Otters, away"`. A cell such as `Squad, left` needs quotes
+whatever the separator, or else the file is read with commas and refused. In a file with tabs, the first
+child in the Squad row needs them too, if that name begins with a comma or a semicolon.
 
-**Children who share a first name keep their whole names,** so that the card can tell them apart. With
-`Sam Lee`, `Sam Park` and `Oz Hart` in the squad, it has `"Sam Lee"`, `"Sam Park"` and `Oz`. A child also
-keeps their whole name if their first name is any whole word of another name that has a comma, so
-`Sam Park` stays whole beside `Lee, Sam` or `Sam Lee, Jr.`
+Minutes may have a decimal comma, as in `12,5`, which needs quotes in a file with commas. `1,000` is refused
+for having three places. The card always prints a point.
 
-A child who's listed as just `Sam` is allowed beside `Sam Lee`, but either could answer that call, so
-**give both a surname.**
+A cell can't hold a line break, even at its start or end or with nothing else in it, so don't use ditto
+marks, which open a quote. Lines have to end in LF or CR LF, and not in a lone CR.
 
-Position rows and bench rows still need the whole name, and refusals and other messages give it.
+## When there's no card
+A plan that breaks a reentry limit gets a line for each child and each limit broken, with the periods in
+which they'd come back:
 
-## Halves
-For a league that says "no reentry in the first half, and one in the second", add two rows anywhere:
+    subcard: Cy would reenter 1 time, and the limit is 0 (period 3)
 
-    Half,            1,  1,  1,  2,  2,  2
-    Half reentries,  0,  1
-
-`Half` gives each period's half. It begins with 1, and each later number is the same or one more, so extra
-time may be 3 and 4. A period whose cell is empty or missing continues the half before it. `Left half`
-and `Half 1` are positions, but a position can't be called just `Half`.
-
-`Half reentries` is optional, and needs a Half row. It has one value for all halves or one for each, and
-a value is a whole number of 0 or more, or `unlimited`. A child's first spell in each half is free,
-whenever it begins. `Reentries` still limits the whole game, where coming back at half time counts too.
-A mistake in either new row exits with 2, and gives the row's line.
-
-A refusal has a line for each child and each limit broken, with the periods in which they'd come back:
-
-    subcard: Ana would reenter 2 times, and the limit is 1 (periods 3, 5)
-    subcard: Ana would reenter 1 time in half 1, and the limit is 0 (period 3)
-
-On the card, the first period of each later half ends with the whole team:
-
-      # Half 2 lineup: Ana at GK, Mary Jo at LB
-      # Half 2 bench: Ben, Cy
-
-The table of minutes is followed by one for each half, with the minutes and reentries in that half alone.
-
-## Saving the sheet
-Cells may be separated by commas, semicolons or tabs, one kind for the whole file. The separator is the
-first of those three that gives the plan a Squad row. A cell that holds the separator goes in quotes,
-which may have spaces around them, as in `Game,  "Otters, away"`. Minutes may have a decimal comma, as
-in `12,5`, which needs quotes in a file with commas. They have at most two places, so `1,000` is
-refused. The card prints a point.
-
-**A cell such as `Squad, left` needs quotes,** whatever the separator. Without them, commas give the plan
-a Squad row, so it's read as a file with commas and refused. In a file with tabs, the squad's first name
-needs them too, if it begins with a comma or a semicolon.
-
-A cell can't hold a line break, even at its start or end or with nothing else in it, so a ditto mark
-that opens a quote exits with 2. Lines have to end in LF or CR LF, and not in a lone CR.
-
-## Spelling a name
-A name, a heading or a label may be typed in any case. Any run of spaces of any kind counts as one
-ordinary space, and `’` and `‘` count as `'`. A squad that has two such spellings of a name exits with 2.
-The card spells a name as the Squad row does, and quotes a name, position or title with any kind of space.
-
-**Other characters that look alike still differ,** such as the dashes in `Mary-Jo` and `Mary–Jo`. So do
-Turkish capitals, and `IŞIK` isn't taken for `Işık`. If you're told that a child isn't in the squad, copy
-the name from the Squad row. Adding the other spelling there makes two children, and can hide a reentry.
-
-## Saying how many play
-`Players` is optional, but **put it in every plan.** Without it, a row called `Absent` counts as time
-played and can hide a reentry, and a file that has lost its last row gets a card for a smaller team.
-It takes one whole number of 1 or more. A plan with another number of positions gets no card and exits
-with 2, even if it also breaks a reentry limit. The message lists the rows that were taken for positions:
+A mistake in the plan is reported instead, even if the plan also breaks a limit. The message gives the line
+of the row that's wrong. If the Players row disagrees, it lists the rows that were taken for positions:
 
     subcard: line 1: Players is 3, but the plan has 2 positions: GK, Def 1
 
-## Listing the bench
-A plan may also list who sits out, with a column for each period:
+| Exit code | Meaning |
+|-|-|
+| 1 | The plan breaks a reentry limit. |
+| 2 | The plan has a mistake, the file or the command line can't be read, or main.foreign is missing. |
+| 3 | The league's reader disagreed with the card, so nothing was printed, or the output couldn't be written. |
+| 101 | Python crashed while the card was being checked, so nothing was printed. |
+
+## Optional rows
+### Listing the bench
+A plan may list who sits out, with a column for each period:
 
     Sub 1,     Mary Jo,  Cy,   Ana,  Ana
     Sub 2,     Zoë,      ,     Eli
 
-A bench row's label is Bench, Sub, Subs, Substitute, Substitutes, Reserve, Reserves, Rest, Resting,
-Out or Off, whatever its case, alone or followed only by spaces, `#` and the digits 0 to 9.
-**Any other label still makes a position,** so the children in a row called `Sideline` or `Sub A` count
-as playing. And `Off 1` is the bench, so call an attacking position `Offense 1`. A Players row catches
-either mistake, unless two of them cancel out.
+A bench row's label is Bench, Sub, Subs, Substitute, Substitutes, Reserve, Reserves, Rest, Resting, Out or
+Off, alone or followed only by spaces, `#` and the digits 0 to 9. **Any other label makes a position,** so
+the children in a row called `Sideline` or `Sub A` count as playing. And `Off 1` is the bench, so call an
+attacking position `Offense 1`. A Players row catches either mistake, unless two of them cancel out.
 
-Bench rows may come anywhere and repeat a label. They may have empty cells, stop short, and list a
-resting child twice or not at all. One is refused if it names someone outside the squad, has a name
-beyond the last period, or names a child who has a position in that period. The command then exits with
-2 and gives the row's line and the name, even if the plan also breaks a reentry limit. Otherwise the
-card or the reentry refusal is that of the same plan without its bench rows.
+Bench rows may repeat a label, have empty cells, stop short, and list a resting child twice or not at all.
+One is refused, with the name that's wrong, if it names someone outside the squad, has a name beyond the
+last period, or names a child who has a position in that period. Otherwise bench rows change nothing.
+
+### Using first names
+If the squad has surnames, the row `Names, first` turns `REPLACE "Dee Walsh" WITH "Oz Hart"` into
+`REPLACE Dee WITH Oz`. The remarks, lineups, benches and tables use first names too, while the title and
+the positions stay whole. You still type whole names in the plan, and messages give whole names.
+`Names, full` is the same as no Names row. The row takes just one of those two words, in any case.
+
+A first name is the name in the Squad row up to its first space of any kind. So `Ana de la Cruz` becomes
+`Ana` and `Mary-Jo Park` becomes `Mary-Jo`, but **`Mary Jo Park` becomes `Mary`.** A name with no space stays
+whole, and so does one with a comma, such as `Reyes, Eli`.
+
+Children who share a first name, such as `Sam Lee` and `Sam Park`, keep their whole names so that the card
+can tell them apart. So does a child whose first name is any whole word of another name that has a comma,
+as `Sam Park` does beside `Lee, Sam` or `Sam Lee, Jr.` A child who's listed as just `Sam` is allowed beside
+`Sam Lee`, but either could answer to that, so **give both a surname.**
+
+### Limiting reentries in each half
+If your league says "no reentry in the first half, and one in the second", add two rows such as these:
+
+    Half,            1,  1,  2,  2
+    Half reentries,  0,  1
+
+`Half` gives each period's half. It begins with 1, and each later number is the same or one more, so extra
+time may be 3 and 4. A period whose cell is empty or missing continues the half before it. `Left half` and
+`Half 1` are ordinary positions.
+
+`Half reentries` is optional, and needs a Half row. It has one value for all halves or one for each, and a
+value is a whole number of 0 or more, or `unlimited`. A child's first spell in each half is free, whenever
+it begins. With this row you may leave out `Reentries`. If you keep it, it limits the whole game as well,
+and there coming back at half time counts.
+
+The table of minutes is followed by one for each half, which counts that half alone. The card for the first
+period of each later half ends with the whole team:
+
+      # Half 2 lineup: Ben at GK, Mary Jo at LB, Cy at RB, Zoë at MID, Dee at ST
+      # Half 2 bench: Ana, Eli
 
 ## How far to trust it
 The proofs and checks hold the card to the plan as it was read. They can't tell that a row has the wrong
-label, or that the file was cut short. A Players row catches some such mistakes, but not a lost limit or
-a last cell that's cut off.
+label, or that the file was cut short. A Players row catches some such mistakes, but not a lost limit or a
+last cell that's cut off.
 
-**Proved of reading a plan,** from the point where the file has been split into rows and cells:
-- A plan that's accepted has just the title, limits, squad, period lengths, halves and positions that
-  its rows give. Each child in a position's row is in that position, in that column's period.
-- With a Half row, each period is in just one half, and a number in that row is its period's half.
-- If an accepted plan has a Players row, every period has just that many children on the field.
-- With `Names, first`, each child's name for the card is their first name, unless that matches another
-  child's first name or a word of another name that has a comma. Those children keep their whole names,
-  as everyone does without `Names, first`. Which spellings match, and finding the words of a name that
-  stays whole, are only tested.
-- No two children get exactly the same name for the card, though one may be `Sam` and another `Sam Lee`.
-- A bench row or a Period row makes no position, so it has no part in the minutes or the reentries.
-- In a plan that's accepted, each name in a bench row is that of a child in the squad, and its column
-  is a period in which that child doesn't play.
-
-**Proved of the instructions,** for every plan and size of team, before they become text:
+### What's proved
+These hold of the instructions, for every plan and size of team, before they become text:
 - Each can be carried out, and together they give exactly the planned lineup in every period.
-- No break has an instruction to spare: no shorter list leads to the next lineup.
 - A child who stays on the field between periods is never sent off.
+- No shorter list of instructions leads from one lineup to the next.
 - Following them takes nobody over the game's reentry limit, or over a half's.
-- The minutes and reentries worked out for a child, in the game and in each half, are those that
-  following them gives.
-- Playing, sitting out and playing again within a half always counts as a reentry in it. A single spell
-  in a half never does, whatever the child played before.
+- The minutes and reentries worked out for a child, in the game and in each half, are those that following
+  them gives.
+- Playing, sitting out and playing again within a half always counts as a reentry in it. A single spell in
+  a half never does, whatever the child played before.
 - At a break, each child who moves or comes on is called out once, at the instruction that puts them in
-  their planned position. Nobody else is called. Writing those calls out as remarks is only tested.
+  their planned position, and nobody else is called.
 
-**Proved of the command,** once it has read a plan:
-- It exits with 1 exactly when a child is over the game's limit or a half's. It then prints no card.
-  Its refusal has a line for each child and each limit broken, which gives the child's whole name, the
-  number of reentries and any half, and it has no other line.
-- Any other plan's card is sent to standard output, unless a check below fails or Python crashes.
-  It exits with 0 exactly when the card has been written.
+These hold of the command, once it has read a plan:
+- It exits with 1 exactly when a child is over a limit, and it then prints no card. The refusal has just a
+  line for each child and each limit broken, with the child's whole name, their reentries and any half.
+- Any other plan's card is printed, unless a check below fails or Python crashes. The command exits with 0
+  exactly when the card has been written, and it prints no card that hasn't passed those checks.
 
-It's also proved that parsing a plan, working out its card and laying it out never crash, given enough
-memory. That doesn't cover the checks below. If Python crashes in them, no card is printed, and the exit
-code is 101.
+These hold of a plan that's accepted, from the point where its file has been split into rows and cells:
+- It has just the title, limits, squad, period lengths, halves and positions that its rows give, except
+  that a half's limit above 2^56 counts as `unlimited`. Each child in a position's row is in that position,
+  in that column's period.
+- With a Players row, every period has just that many children on the field.
+- A bench row or a Period row makes no position, so it has no part in the minutes or the reentries. Each
+  name in a bench row is that of a child in the squad who doesn't play in that column's period.
+- With a Half row, each period is in just one half, and a number in that row is its period's half.
+- With `Names, first`, each child's name on the card is their first name, unless that matches another
+  child's first name or a word of another name that has a comma. Those children keep their whole names, as
+  everyone does without that row. No two children get exactly the same name on the card.
 
-**Checked on every run:** the old reader replays the very text that's to be printed, and has to find
-the plan's lineups, period lengths, minutes and reentries. The table of minutes is read back from that
-text too, and has to show what the old reader counted. That reader knows nothing of halves, so each
-half's table, lineup and bench are checked against the periods and lineups that it found. It's proved
-that no card is printed without passing all these checks.
+Parsing a plan, working out its card and laying it out never crash, given enough memory. That proof
+doesn't cover the checks below.
 
-**Only tested,** mostly on random games of 1 to 11 positions that are typed in many ways, with every
-line of the output compared with a plain model:
-- Finding the separator, splitting the file into rows and cells, and that the same cells get the same
-  answer with commas, semicolons or tabs. A cell such as `Squad, left` has to be in quotes for that.
-- That a line break in any cell is refused, so that no row is lost inside another.
-- Which cells are empty, skipping a Game row with no title, which spellings are the same name or
-  heading, whatever their spaces and apostrophes, and the value of minutes that have a decimal comma.
-- That a good plan is accepted, with or without Players, Names, Period, Half, Half reentries and bench
-  rows, and that a wrong Players row exits with 2, giving its line, both numbers and the positions.
-- That a wrong Half or Half reentries row exits with 2 and gives its line, and which numbers are so
-  large that a half's limit is taken for `unlimited`.
-- That a wrong Names row exits with 2 and gives its line, and that first names give exactly the card
-  that retyping the sheet with them would, with the same instructions in the same order.
-- Which labels make a bench row, and that a wrong name in one exits with 2, giving the line and name.
-- That the text has one line for each instruction, with a remark beside it that names the right
-  children and positions. The old reader skips remarks, and wouldn't notice two swaps that cancel out.
-- That the remarks at half time come after the instructions, which words go in quotes, and how the
-  tables are lined up.
-- That the checks pass a true card, and catch a false one.
-- The rest of a refusal's wording, with its limit and periods, the order of its lines, and writing them
-  to standard error.
-- The Python module.
+### What's checked on every run
+The league's old Python module, legacy/league_cards.py, has a writer that this program replaces, and a
+reader. That reader replays the very text that's to be printed, and has to find the plan's lineups, period
+lengths, minutes and reentries. The table of minutes has to show what it counted. It knows nothing of
+halves, so each half's table, lineup and bench are checked against the periods and lineups that it found.
+You can also replay a card yourself:
+
+    tmp/main examples/otters.csv | python3 legacy/league_cards.py
+
+### What's only tested
+The rest is tested, mostly on random games of 1 to 11 positions that are typed in many ways, with every
+line of the output compared with a plain model.
+- Finding the separator and splitting the file into rows and cells are only tested. That includes getting
+  the same answer with any separator, and refusing line breaks so that no row is lost inside another.
+- The proofs take as given which cells are empty, which spellings match, which labels make a bench row,
+  what the words of a name that stays whole are, and the value of minutes with a decimal comma. Those are
+  only tested, and so is skipping a Game row with no title.
+- It's only tested that a good plan is accepted, and that a wrong row exits with 2 and the right message.
+- It's only tested that first names give the same card as retyping the sheet with them would.
+- Writing the card as text is only tested, with its one line for each instruction, its remarks and their
+  places, its quotes and its columns. The old reader skips remarks, and wouldn't notice two swaps that
+  cancel out.
+- The rest of a refusal's wording, with its limit and periods, is only tested. So are the order of its
+  lines and writing them to standard error.
+- The Python module is only tested, and so is that the checks pass a true card and catch a false one.
+
+## Working on the program
+`stet prove --thorough` checks the proofs, and `stet test --thorough --scripts` runs the tests. NOTES.md has
+the rules that must always hold, and the finer points that this page leaves out.
